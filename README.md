@@ -1,0 +1,3 @@
+# starcheck
+
+Checks a variable star report in the AAVSO Extended File Format, and lists its problems by line.
