@@ -1,7 +1,7 @@
 // The counts behind the summary and the verdict.
 import ./problem { Problem }
 
-pub data Tally { errors: Int = 0, warnings: Int = 0 }
+pub data Tally { rows: Int = 0, errors: Int = 0, warnings: Int = 0 }
 
 pub fn Tally.add_problems(edit self, problems: [Problem]) {
   @errors += problems.count(found => found.is_error())

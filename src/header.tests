@@ -1,0 +1,69 @@
+import ./helpers { described, severities }
+
+fn problems_at_top(text: Str) -> List<Problem> {
+  var header = Header()
+  header.read_line(text, is_among_rows: false)
+}
+
+test "valid parameters are accepted in any case" {
+  line = each(
+    "TYPE=Extended",
+    "obscode=TST01",
+    "SOFTWARE=a=b, 2",
+    "DELIM = ; ",
+    "DELIM==",
+    "DATE=hjd",
+    "OBSTYPE=dslr",
+  )
+  expect problems_at_top(line).is_empty()
+}
+
+test "invalid values are errors" {
+  line = each(
+    "TYPE=Visual",
+    "OBSCODE=",
+    "OBSCODE=A B",
+    "SOFTWARE= ",
+    "DELIM=\t",
+    "DELIM=#",
+    "DATE=MJD",
+    "OBSTYPE=eye",
+  )
+  expect severities(problems_at_top(line)) == [:error]
+}
+
+test "comments declare nothing" {
+  var header = Header()
+  comment = each("", "NAME,DATE,MAG", " DELIM=;", "zero point=21.3", "=====")
+  expect header.read_line(comment, is_among_rows: false).is_empty()
+  expect header == Header()
+}
+
+expect described(problems_at_top("OBSTYP=DSLR"))
+  == [`warning: "OBSTYP" isn't a known parameter, so the line is taken as a comment`]
+
+test "every parameter but OBSTYPE is required" {
+  var header = Header()
+  expect header.missing_parameters().size == 5
+  for line in ["TYPE=EXTENDED", "OBSCODE=A", "SOFTWARE=B", "DATE=JD"] {
+    _ = header.read_line(line, is_among_rows: false)
+  }
+
+  expect described(header.missing_parameters())
+    == ["error: a #DELIM= line is needed before the first row"]
+}
+
+test "only OBSCODE and DATE belong among the rows" {
+  var header = Header()
+  expect header.read_line(each("OBSCODE=B", "DATE=EXCEL"), is_among_rows: true).is_empty()
+  expect severities(header.read_line("OBSTYPE=PEP", is_among_rows: true)) == [:warning]
+}
+
+test "the latest delimiter holds, and a refused one leaves none" {
+  var header = Header()
+  _ = header.read_line("DELIM=,", is_among_rows: false)
+  expect severities(header.read_line("DELIM=;", is_among_rows: false)) == [:warning]
+  expect header.delimiter == ';'
+  _ = header.read_line("DELIM=;;", is_among_rows: false)
+  expect header.delimiter is none
+}
