@@ -2,6 +2,7 @@
 import ./encoding
 import ./header { Header }
 import ./problem { Problem, error, warning }
+import ./row { Row }
 import ./tally { Tally }
 
 pub type Checker { header: Header, pub readonly tally: Tally }
@@ -17,7 +18,7 @@ pub fn Checker.check_line(edit self, bytes: [u8]) -> List<Problem> {
     problems += @header.read_line(text, is_among_rows: @tally.rows > 0)
   } else {
     if @tally.rows == 0 { problems += @header.missing_parameters() }
-    @tally.rows += 1
+    problems += @check_row(line)
   }
 
   @tally.add_problems(problems)
@@ -30,4 +31,12 @@ pub fn Checker.finish(edit self) -> List<Problem> {
   problems = @header.missing_parameters() + [error("the report has no rows")]
   @tally.add_problems(problems)
   problems
+}
+
+fn Checker.check_row(edit self, line: Str) -> List<Problem> {
+  @tally.rows += 1
+  separator =
+    @header.delimiter else return [error("the row can't be checked without a valid #DELIM")]
+  _ = Row.split(line, separator) catch e { return [error(e.message())] }
+  []
 }

@@ -7,3 +7,7 @@ pub fn parse(value: Str) -> Ascii? {
   [byte] = value.bytes else return none
   if byte is '!'..='~' and byte != '#' { Ascii.of(byte) } else { none }
 }
+
+pub fn describe(separator: Ascii) -> Text {
+  if separator == '\t' { "tabs" } else { "\"{Char(separator)}\"" }
+}

@@ -1,5 +1,8 @@
 import ./problem { Problem, Severity }
 
+pub const good_row =
+  "SS CYG,2450702.1234,11.235,0.003,V,NO,STD,105,10.593,110,11.090,1.561,na,X16382L,na"
+
 pub fn described(problems: [Problem]) -> List<Text> { problems.map(found => found.describe()) }
 pub fn severities(problems: [Problem]) -> List<Severity> { problems.map(found => found.severity) }
 

@@ -1,9 +1,6 @@
 // These tests run the real main on a simulated machine.
 import server/scenarios { CommandResult, run_command, write_file }
-import ./helpers { header_text }
-
-const good_row =
-  "SS CYG,2450702.1234,11.235,0.003,V,NO,STD,105,10.593,110,11.090,1.561,na,X16382L,na"
+import ./helpers { good_row, header_text }
 
 fn with_tool(scene: fn()) { scenarios.run(main, autostart: false, scene) }
 
@@ -38,11 +35,13 @@ test "a report saved on Windows passes" with scenarios {
   })
 }
 
-test "a missing parameter is reported once, at the first row" with scenarios {
+test "a missing delimiter is reported at the first row, and never guessed" with scenarios {
   report = "{header_text().replace("#DELIM=,\n", "")}{good_row}\n{good_row}\n"
   stdout = """
     line 5: error: a #DELIM= line is needed before the first row
-    Failed: 1 error, 0 warnings
+    line 5: error: the row can't be checked without a valid #DELIM
+    line 6: error: the row can't be checked without a valid #DELIM
+    Failed: 3 errors, 0 warnings
 
     """
   with_tool(() => {
@@ -56,5 +55,17 @@ test "a report with no rows fails" with scenarios {
     outcome = run_command("", input: report)
     expect outcome.exit_code == 1
     expect outcome.stdout.contains("end of report: error: the report has no rows\n")
+  })
+}
+
+test "a row with another delimiter than the declared one is an error" with scenarios {
+  report = "{header_text("tab")}{good_row}\n{good_row.replace(",", "\t")}\n"
+  stdout = """
+    line 6: error: expected 15 fields separated by tabs, but found 1; does #DELIM match the rows?
+    Failed: 1 error, 0 warnings
+
+    """
+  with_tool(() => {
+    expect run_command("", input: report) == CommandResult { exit_code: 1, stdout }
   })
 }

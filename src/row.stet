@@ -1,0 +1,50 @@
+// A row of the report, split into its fields.
+import ./delimiter
+
+// The fields in the order of a row, with the headings that the format gives them.
+pub table Field        | heading: Str {
+  star                 | "NAME"
+  date                 | "DATE"
+  magnitude            | "MAG"
+  uncertainty          | "MERR"
+  filter               | "FILT"
+  transformed          | "TRANS"
+  magnitude_type       | "MTYPE"
+  comparison_name      | "CNAME"
+  comparison_magnitude | "CMAG"
+  check_name           | "KNAME"
+  check_magnitude      | "KMAG"
+  airmass              | "AMASS"
+  group                | "GROUP"
+  chart                | "CHART"
+  notes                | "NOTES"
+}
+
+pub const field_count = 15
+expect Field.all.size == field_count
+
+pub type Row { pub readonly fields: List<Str> } where fields.size == field_count
+pub data WrongFieldCount { found: Int, separator: Ascii }
+
+// The format has no quoting, so every delimiter ends a field.
+pub fn Row.split(line: Str, separator: Ascii) -> Row {
+  fields = line.split(separator).list()
+  if fields.size != field_count { fail WrongFieldCount { found: fields.size, separator } }
+  Row { fields }
+}
+
+// Returns a field without the spaces around it.
+pub fn Row.get(self, field: Field) -> Str { @fields[Int(field)].trim() }
+
+pub fn WrongFieldCount.message(self) -> Text {
+  name = delimiter.describe(@separator)
+  hint = if @found == 1 {
+    "does #DELIM match the rows?"
+  } else if @found < field_count {
+    "write na for a value that's missing"
+  } else {
+    "the delimiter can't end the row or be inside a field, even in quotes"
+  }
+
+  "expected {field_count} fields separated by {name}, but found {@found}; {hint}"
+}
