@@ -1,6 +1,7 @@
 // Checks a report a line at a time.
 import ./encoding
 import ./header { Header }
+import ./magnitude
 import ./problem { Problem, error, warning }
 import ./row { Row }
 import ./tally { Tally }
@@ -37,6 +38,7 @@ fn Checker.check_row(edit self, line: Str) -> List<Problem> {
   @tally.rows += 1
   separator =
     @header.delimiter else return [error("the row can't be checked without a valid #DELIM")]
-  _ = Row.split(line, separator) catch e { return [error(e.message())] }
-  []
+  row = Row.split(line, separator) catch e { return [error(e.message())] }
+  if magnitude.parse(row.get(:magnitude)) is some(brightness) { @tally.add_magnitude(brightness) }
+  magnitude.problems(row.get(:magnitude))
 }

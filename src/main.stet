@@ -23,6 +23,7 @@ fn check_report(options: Options) -> Bool {
   })
 
   for problem in checker.finish() { Console.print("end of report: {problem.describe()}") }
+  Console.print(checker.tally.summary())
   Console.print(checker.tally.verdict())
   checker.tally.passed()
 }

@@ -9,6 +9,7 @@ test "problems are listed by line, from a file or standard input" with scenarios
   stdout = """
     line 2: warning: the line is blank; remove it, or begin it with #
     line 3: error: the line has a control character
+    1 row: 1 measurement, 0 fainter-than limits
     Failed: 1 error, 1 warning
 
     """
@@ -30,8 +31,9 @@ test "a report that can't be read gets no verdict" with scenarios {
 test "a report saved on Windows passes" with scenarios {
   report = "\u{feff}{header_text()}{good_row}\n".replace("\n", "\r\n")
   with_tool(() => {
-    expect run_command("", input: report)
-      == CommandResult { stdout: "Passed: 0 errors, 0 warnings\n" }
+    expect run_command("", input: report) == CommandResult {
+      stdout: "1 row: 1 measurement, 0 fainter-than limits\nPassed: 0 errors, 0 warnings\n",
+    }
   })
 }
 
@@ -41,6 +43,7 @@ test "a missing delimiter is reported at the first row, and never guessed" with 
     line 5: error: a #DELIM= line is needed before the first row
     line 5: error: the row can't be checked without a valid #DELIM
     line 6: error: the row can't be checked without a valid #DELIM
+    2 rows: 0 measurements, 0 fainter-than limits, 2 unreadable
     Failed: 3 errors, 0 warnings
 
     """
@@ -62,10 +65,19 @@ test "a row with another delimiter than the declared one is an error" with scena
   report = "{header_text("tab")}{good_row}\n{good_row.replace(",", "\t")}\n"
   stdout = """
     line 6: error: expected 15 fields separated by tabs, but found 1; does #DELIM match the rows?
+    2 rows: 1 measurement, 0 fainter-than limits, 1 unreadable
     Failed: 1 error, 0 warnings
 
     """
   with_tool(() => {
     expect run_command("", input: report) == CommandResult { exit_code: 1, stdout }
+  })
+}
+
+test "a limit passes, and isn't counted as a measurement" with scenarios {
+  report = "{header_text()}{good_row.replace("11.235,0.003", "<14.5,na")}\n"
+  stdout = "1 row: 0 measurements, 1 fainter-than limit\nPassed: 0 errors, 0 warnings\n"
+  with_tool(() => {
+    expect run_command("", input: report) == CommandResult { stdout }
   })
 }

@@ -1,7 +1,21 @@
 // The counts behind the summary and the verdict.
+import ./magnitude { Magnitude }
 import ./problem { Problem }
 
-pub data Tally { rows: Int = 0, errors: Int = 0, warnings: Int = 0 }
+pub data Tally {
+  rows: Int = 0,
+  measurements: Int = 0,
+  limits: Int = 0,
+  errors: Int = 0,
+  warnings: Int = 0,
+}
+
+pub fn Tally.add_magnitude(edit self, brightness: Magnitude) {
+  match brightness {
+    :measured(_) => @measurements += 1
+    :fainter_than(_) => @limits += 1
+  }
+}
 
 pub fn Tally.add_problems(edit self, problems: [Problem]) {
   @errors += problems.count(found => found.is_error())
@@ -9,6 +23,16 @@ pub fn Tally.add_problems(edit self, problems: [Problem]) {
 }
 
 pub fn Tally.passed(self) -> Bool { @errors == 0 }
+
+pub fn Tally.summary(self) -> Text {
+  var parts: List<Text> = [
+    @measurements.with_noun("measurement"),
+    @limits.with_noun("fainter-than limit"),
+  ]
+  unreadable = @rows - @measurements - @limits
+  if unreadable > 0 { parts.push("{unreadable.with_commas()} unreadable") }
+  "{@rows.with_noun("row")}: {parts.join(", ")}"
+}
 
 pub fn Tally.verdict(self) -> Text {
   outcome = if @passed() { "Passed" } else { "Failed" }

@@ -1,0 +1,41 @@
+// The variable star's own brightness: the MAG field.
+import ./number
+import ./problem { Problem, error, quoted, warning }
+
+// Each case holds the number as it was written, since trailing zeros show its precision.
+pub type Magnitude = measured(Text) | fainter_than(Text)
+
+// Values beyond these are usually a program's placeholder, such as 99.999, or instrumental.
+const brightest_likely = -5.0
+const faintest_likely = 25.0
+
+pub fn parse(text: Str) -> Magnitude? {
+  digits = digits_of(text)
+  _ = try number.parse(digits)
+  if text.starts_with("<") { :fainter_than(digits) } else { :measured(digits) }
+}
+
+pub fn problems(text: Str) -> List<Problem> {
+  value = number.parse(digits_of(text)) else return [
+    error("MAG must be a number such as 11.2, or a limit such as <14.5, not {quoted(text)}"),
+  ]
+
+  var found = List<Problem>()
+  if not text.has('.') {
+    found.push(warning("MAG {quoted(text)} should have a decimal point"))
+  }
+
+  if not (brightest_likely <= value <= faintest_likely) {
+    found.push(
+      warning(
+        "MAG {quoted(text)} is outside the likely range of {brightest_likely} to {faintest_likely}"
+      )
+    )
+  }
+
+  found
+}
+
+fn digits_of(text: Str) -> Str {
+  if text.strip_prefix("<") is some(rest) { rest.trim() } else { text }
+}

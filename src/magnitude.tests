@@ -1,0 +1,21 @@
+import ./helpers { severities }
+
+expect parse("11.230") == :measured("11.230")
+expect parse("<14.50") == :fainter_than("14.50")
+expect parse("< 14.5") == :fainter_than("14.5")
+expect parse("<-0.5") == :fainter_than("-0.5")
+
+test "measurements and limits are accepted alike" {
+  expect problems(each("", "<") + each("14.5", "-1.46", "-5.0", "25.0")).is_empty()
+}
+
+test "a doubtful number is a warning" {
+  expect severities(problems(each("", "<") + each("14", "99.999", "-5.001", "25.001")))
+    == [:warning]
+}
+
+test "anything else is an error" {
+  text = each("", "na", "<", "<na", "<<14.5", ">14.5", "<=14.5", "14.5<", "14.5:", "14,5")
+  expect parse(text) is none
+  expect severities(problems(text)) == [:error]
+}
