@@ -1,4 +1,5 @@
 // Checks a report a line at a time.
+import ./comparison
 import ./encoding
 import ./header { Header }
 import ./magnitude
@@ -40,5 +41,5 @@ fn Checker.check_row(edit self, line: Str) -> List<Problem> {
     @header.delimiter else return [error("the row can't be checked without a valid #DELIM")]
   row = Row.split(line, separator) catch e { return [error(e.message())] }
   if magnitude.parse(row.get(:magnitude)) is some(brightness) { @tally.add_magnitude(brightness) }
-  magnitude.problems(row.get(:magnitude))
+  magnitude.problems(row.get(:magnitude)) + comparison.problems(row)
 }

@@ -36,6 +36,9 @@ pub fn Row.split(line: Str, separator: Ascii) -> Row {
 // Returns a field without the spaces around it.
 pub fn Row.get(self, field: Field) -> Str { @fields[Int(field)].trim() }
 
+// The format writes na for a value that isn't there.
+pub fn is_absent(text: Str) -> Bool { text.is_empty() or text.equals_no_case_ascii("na") }
+
 pub fn WrongFieldCount.message(self) -> Text {
   name = delimiter.describe(@separator)
   hint = if @found == 1 {

@@ -1,0 +1,83 @@
+// The stars that a magnitude was derived from and confirmed by: CNAME, CMAG, KNAME and KMAG.
+import ./number
+import ./problem { Problem, error, quoted, warning }
+import ./row { Field, Row, is_absent }
+
+pub type Method = ensemble | single_star
+
+// What programs and people write in a name's place.
+const placeholders: List<Text> = ["na", "n/a", "nan", "none", "null", "ensemble"]
+
+pub fn method_of(row: Row) -> Method {
+  if row.get(:comparison_name).equals_no_case_ascii("ENSEMBLE") { :ensemble } else { :single_star }
+}
+
+pub fn problems(row: Row) -> List<Problem> {
+  match method_of(row) {
+    :ensemble => ensemble_problems(row)
+    :single_star => single_star_problems(row)
+  }
+}
+
+fn ensemble_problems(row: Row) -> List<Problem> {
+  var found = List<Problem>()
+  comparison_magnitude = row.get(:comparison_magnitude)
+  if not is_absent(comparison_magnitude) {
+    found.push(error("CMAG must be na in an ensemble row, not {quoted(comparison_magnitude)}"))
+  }
+
+  check_name = row.get(:check_name)
+  if not names_a_star(check_name) {
+    found.push(error("KNAME must name a check star in an ensemble row, not {quoted(check_name)}"))
+  }
+
+  if is_absent(row.get(:check_magnitude)) {
+    found.push(error("KMAG must give the check star's magnitude in an ensemble row"))
+  }
+
+  if row.get(:magnitude_type).equals_no_case_ascii("DIF") {
+    found.push(warning("MTYPE DIF is relative to one comparison star, but CNAME is ENSEMBLE"))
+  }
+
+  found + star_magnitude_problems(row, :check_magnitude)
+}
+
+fn single_star_problems(row: Row) -> List<Problem> {
+  var found = List<Problem>()
+  name = row.get(:comparison_name)
+  if not names_a_star(name) {
+    found.push(error("CNAME must name the comparison star or say ENSEMBLE, not {quoted(name)}"))
+  } else if is_absent(row.get(:comparison_magnitude)) {
+    found.push(warning("CMAG gives no magnitude for comparison star {quoted(name)}"))
+  }
+
+  found += star_magnitude_problems(row, :comparison_magnitude)
+  if check_star_doubt(row) is some(doubt) { found.push(warning(doubt)) }
+  found + star_magnitude_problems(row, :check_magnitude)
+}
+
+// A single-star row can do without a check star, so these are only doubts.
+fn check_star_doubt(row: Row) -> Text? {
+  name = row.get(:check_name)
+  if not names_a_star(name) {
+    "KNAME names no check star, so nothing confirms this magnitude"
+  } else if name.equals_no_case_ascii(row.get(:comparison_name)) {
+    "KNAME and CNAME are both {quoted(name)}, but the check star must be a separate star"
+  } else if is_absent(row.get(:check_magnitude)) {
+    "KMAG gives no magnitude for check star {quoted(name)}"
+  } else {
+    none
+  }
+}
+
+// These magnitudes may be instrumental, with any zero point, so they have no likely range.
+fn star_magnitude_problems(row: Row, field: Field) -> List<Problem> {
+  text = row.get(field)
+  if is_absent(text) or number.parse(text) is not none { return [] }
+  [error("{field.heading} must be a number, not {quoted(text)}")]
+}
+
+fn names_a_star(text: Str) -> Bool {
+  text.bytes.any(byte => byte.is_letter() or byte.is_digit())
+    and not placeholders.any(word => text.equals_no_case_ascii(word))
+}

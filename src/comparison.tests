@@ -1,0 +1,45 @@
+import ./helpers { severities }
+import ./problem { Severity }
+
+// `stars` is CNAME, CMAG, KNAME and KMAG.
+fn judged(stars: Str, magnitude_type: Str = "STD") -> List<Severity> {
+  line = "SS CYG,2450702.1234,11.235,0.003,V,NO,{magnitude_type},{stars},1.561,na,X16382L,na"
+  severities(problems(Row.split(line, ',')))
+}
+
+test "an ensemble row passes with a check star and no comparison magnitude" {
+  expect judged("{each("ENSEMBLE", " Ensemble ")},{each("na", "NA", "")},110,11.090").is_empty()
+}
+
+test "an ensemble row can't have a comparison magnitude" {
+  expect judged("ENSEMBLE,{each("10.593", "0", "x")},110,11.090") == [:error]
+}
+
+test "an ensemble row needs its check star's name and magnitude" {
+  expect judged("ENSEMBLE,na,{each("na", "", "N/A", "--", "\u{a0}", "ENSEMBLE")},11.090")
+    == [:error]
+  expect judged("ENSEMBLE,na,110,{each("na", "", "nan", "<11.0")}") == [:error]
+  expect judged("ENSEMBLE,10.593,na,na") == [:error, :error, :error]
+}
+
+test "a single-star row passes with its comparison star" {
+  expect judged("{each("105", "000-BCP-306")},{each("10.593", "-7.2")},110,11.090").is_empty()
+}
+
+test "a single-star row must identify its comparison star" {
+  expect judged("{each("na", "NA", "", "None", "?")},{each("10.593", "na")},110,11.090") == [:error]
+}
+
+test "the rest of a single-star row's doubts are warnings" {
+  stars = each("105,na,110,11.090", "105,10.593,na,na", "105,10.593,110,na", "105,10.5,105,10.5")
+  expect judged(stars) == [:warning]
+}
+
+test "the magnitudes of comparison and check stars are plain numbers" {
+  expect judged(each("105,<10.5,110,11.0", "105,10.5,110,<11.0", "105,x,110,11.0")) == [:error]
+}
+
+test "a differential magnitude suits only a single comparison star" {
+  expect judged("105,10.593,110,11.090", "DIF").is_empty()
+  expect judged("ENSEMBLE,na,110,11.090", "DIF") == [:warning]
+}
