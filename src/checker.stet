@@ -1,5 +1,6 @@
 // Checks a report a line at a time.
 import ./comparison
+import ./date
 import ./encoding
 import ./header { Header }
 import ./magnitude
@@ -7,9 +8,9 @@ import ./problem { Problem, error, warning }
 import ./row { Row }
 import ./tally { Tally }
 
-pub type Checker { header: Header, pub readonly tally: Tally }
+pub type Checker { now: Moment, header: Header, pub readonly tally: Tally }
 
-pub fn Checker.new() -> Checker { Checker { header: Header(), tally: Tally {} } }
+pub fn Checker.new(now: Moment) -> Checker { Checker { now, header: Header(), tally: Tally {} } }
 
 pub fn Checker.check_line(edit self, bytes: [u8]) -> List<Problem> {
   var problems = encoding.problems(bytes)
@@ -41,5 +42,11 @@ fn Checker.check_row(edit self, line: Str) -> List<Problem> {
     @header.delimiter else return [error("the row can't be checked without a valid #DELIM")]
   row = Row.split(line, separator) catch e { return [error(e.message())] }
   if magnitude.parse(row.get(:magnitude)) is some(brightness) { @tally.add_magnitude(brightness) }
-  magnitude.problems(row.get(:magnitude)) + comparison.problems(row)
+  @date_problems(row) + magnitude.problems(row.get(:magnitude)) + comparison.problems(row)
+}
+
+fn Checker.date_problems(self, row: Row) -> List<Problem> {
+  // Without a format, the report has already failed for its #DATE line.
+  format = @header.date_format else return []
+  date.problems(row.get(:date), format, @now)
 }

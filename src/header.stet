@@ -1,4 +1,5 @@
 // The lines that begin with #: parameters such as #DELIM=, and comments.
+import ./date { DateFormat }
 import ./delimiter
 import ./problem { Problem, error, quoted, warning }
 
@@ -11,8 +12,6 @@ table Parameter | key: Str   | is_required: Bool | may_change: Bool {
   date_format   | "DATE"     | true              | true
   detector      | "OBSTYPE"  | false             | false
 }
-
-pub type DateFormat = jd | hjd | excel
 
 // What the lines so far have declared. A value that's missing or was refused is none.
 pub type Header {

@@ -14,7 +14,7 @@ Options is cli.Cli { file as "FILE" }
 
 // Prints the problems and the summary, and returns whether the report passed.
 fn check_report(options: Options) -> Bool {
-  var checker = Checker(), line_number = 0
+  var checker = Checker(Clock.now()), line_number = 0
   io.reader_or_stdin(options.file?.path()).each_line(line => {
     line_number += 1
     for problem in checker.check_line(line) {

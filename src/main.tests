@@ -81,3 +81,22 @@ test "a limit passes, and isn't counted as a measurement" with scenarios {
     expect run_command("", input: report) == CommandResult { stdout }
   })
 }
+
+test "a #DATE line governs the rows below it" with scenarios {
+  excel_row = good_row.replace("2450702.1234", "9/10/1997 2:57:42 PM")
+  report = "{header_text()}{good_row}\n#DATE=EXCEL\n{excel_row}\n#DATE=JD\n{excel_row}\n"
+  stdout = """
+    line 10: error: DATE must be a Julian date such as 2454101.7563, not "9/10/1997 2:57:42 PM"
+    3 rows: 3 measurements, 0 fainter-than limits
+    Failed: 1 error, 0 warnings
+
+    """
+  with_tool(() => {
+    expect run_command("", input: report) == CommandResult { exit_code: 1, stdout }
+  })
+}
+
+test "a report whose dates can't be checked fails" with scenarios {
+  report = "{header_text().replace("#DATE=JD", each("#", "#DATE=MJD"))}{good_row}\n"
+  with_tool(() => { expect run_command("", input: report).exit_code == 1 })
+}

@@ -1,0 +1,75 @@
+// The time of an observation: the DATE field, in the format that #DATE declares.
+import time
+import ./number
+import ./problem { Problem, error, quoted, warning }
+
+pub table DateFormat | description: Str {
+  jd                 | "a Julian date such as 2454101.7563"
+  hjd                | "a heliocentric Julian date such as 2454101.7563"
+  excel              | "a month, day, year and time such as 12/31/2007 11:59:59 PM"
+}
+
+const start_of_1900 = 2_415_020.5
+const start_of_1970 = 2_440_587.5
+
+// Allows for a clock that's a little off, and for a heliocentric correction of up to 9 minutes.
+const clock_allowance = 1h
+
+pub fn problems(text: Str, format: DateFormat, now: Moment) -> List<Problem> {
+  day = parse(text, format)
+    else return [error("DATE must be {format.description}, not {quoted(text)}")]
+  if day > julian_date(now + clock_allowance) {
+    [warning("DATE {quoted(text)} is in the future")]
+  } else if day < start_of_1900 {
+    [warning("DATE {quoted(text)} is before 1900")]
+  } else if format is not :excel and not text.has('.') {
+    [warning("DATE {quoted(text)} has no fraction of a day")]
+  } else {
+    []
+  }
+}
+
+// Returns the Julian date.
+fn parse(text: Str, format: DateFormat) -> F64? {
+  match format {
+    :jd | :hjd => parse_julian(text)
+    :excel => julian_date(try parse_excel(text))
+  }
+}
+
+fn julian_date(moment: Moment) -> F64 { start_of_1970 + F64(moment.seconds()) / 86_400.0 }
+
+// A full Julian date has seven digits before the point, which a modified or reduced one doesn't.
+fn parse_julian(text: Str) -> F64? {
+  day = try number.parse(text)
+  if 1_000_000.0 <= day < 10_000_000.0 { day } else { none }
+}
+
+fn parse_excel(text: Str) -> Moment? {
+  (calendar, some(clock)) = text.cut(' ') else return none
+  [month, day, year] = calendar.split('/').list() else return none
+  if year.size != 4 { return none }
+  date = try time.Date.of(try digits(year), try digits(month), try digits(day))
+  date.at(try parse_time(clock.trim()))
+}
+
+// Reads H:MM or H:MM:SS, which is on a 24-hour clock unless AM or PM follows it.
+fn parse_time(text: Str) -> time.TimeOfDay? {
+  (clock, suffix) = text.cut(' ')
+  (hours, some(rest)) = clock.cut(':') else return none
+  (minutes, seconds) = rest.cut(':')
+  var hour = try digits(hours)
+  if suffix is some(half) { hour = try hour_of_day(hour, half.trim()) }
+  time.TimeOfDay.of(hour, try digits(minutes), try digits(seconds else "0"))
+}
+
+fn hour_of_day(hour: Int, half: Str) -> Int? {
+  if not (1 <= hour <= 12) { return none }
+  match half.lower_ascii() {
+    "am" | "a.m" | "a.m." => hour % 12
+    "pm" | "p.m" | "p.m." => hour % 12 + 12
+    else => none
+  }
+}
+
+fn digits(text: Str) -> Int? { text.parse_digits(10) }

@@ -1,0 +1,37 @@
+import ./helpers { described, severities }
+
+// Noon on 2000-01-01, which is Julian date 2451545.0 by definition.
+const j2000 = Moment.from_seconds(946_728_000)
+
+test "a Julian date is a full one" {
+  format: DateFormat = each(:jd, :hjd)
+  expect problems("2450702.1234", format, j2000).is_empty()
+  text = each("", "na", "50702.1234", "24507021.234", "-2450702.1", "2.45e6", "1/1/1999 12:00")
+  expect severities(problems(text, format, j2000)) == [:error]
+}
+
+test "an Excel date is read on either clock" {
+  expect parse(each("1/1/2000 12:00", "01/01/2000 12:00:00 PM"), :excel) == 2_451_545.0
+  expect parse(each("1/1/2000 0:00", "1/1/2000 12:00:00 a.m."), :excel) == 2_451_544.5
+  expect parse(each("2/29/2000 18:00", "2/29/2000  6:00  pm"), :excel) == 2_451_604.25
+}
+
+test "an Excel date has to exist, and to have a time" {
+  calendar = each("2/29/1999", "31/12/1999", "1/1/99", "1999-01-01")
+  clock = each("", "12", "24:00", "1:60", "13:00 PM", "0:30 AM", "1:00 UT", "1:00:00:00")
+  expect parse("{calendar} 12:00", :excel) is none
+  expect parse("1/1/1999 {clock}", :excel) is none
+  expect severities(problems("2450702.1234", :excel, j2000)) == [:error]
+}
+
+test "an unlikely date is a warning" {
+  expect problems(each("2451545.04", "2415020.5"), :jd, j2000).is_empty()
+  (text, doubt) = each(
+    ("2451545.05", "is in the future"),
+    ("9999999.9", "is in the future"),
+    ("2415020.4", "is before 1900"),
+    ("2450702", "has no fraction of a day"),
+  )
+  expect described(problems(text, :jd, j2000)) == ["warning: DATE \"{text}\" {doubt}"]
+  expect severities(problems("12/31/9999 23:59", :excel, j2000)) == [:warning]
+}
