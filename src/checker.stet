@@ -2,6 +2,7 @@
 import ./comparison
 import ./date
 import ./encoding
+import ./fields
 import ./header { Header }
 import ./magnitude
 import ./problem { Problem, error, warning }
@@ -42,7 +43,10 @@ fn Checker.check_row(edit self, line: Str) -> List<Problem> {
     @header.delimiter else return [error("the row can't be checked without a valid #DELIM")]
   row = Row.split(line, separator) catch e { return [error(e.message())] }
   if magnitude.parse(row.get(:magnitude)) is some(brightness) { @tally.add_magnitude(brightness) }
-  @date_problems(row) + magnitude.problems(row.get(:magnitude)) + comparison.problems(row)
+  @date_problems(row)
+    + magnitude.problems(row.get(:magnitude))
+    + comparison.problems(row)
+    + fields.problems(row)
 }
 
 fn Checker.date_problems(self, row: Row) -> List<Problem> {

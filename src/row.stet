@@ -2,22 +2,22 @@
 import ./delimiter
 
 // The fields in the order of a row, with the headings that the format gives them.
-pub table Field        | heading: Str {
-  star                 | "NAME"
-  date                 | "DATE"
-  magnitude            | "MAG"
-  uncertainty          | "MERR"
-  filter               | "FILT"
-  transformed          | "TRANS"
-  magnitude_type       | "MTYPE"
-  comparison_name      | "CNAME"
-  comparison_magnitude | "CMAG"
-  check_name           | "KNAME"
-  check_magnitude      | "KMAG"
-  airmass              | "AMASS"
-  group                | "GROUP"
-  chart                | "CHART"
-  notes                | "NOTES"
+pub table Field        | heading: Str | may_be_na: Bool {
+  star                 | "NAME"       | false
+  date                 | "DATE"       | false
+  magnitude            | "MAG"        | false
+  uncertainty          | "MERR"       | true
+  filter               | "FILT"       | false
+  transformed          | "TRANS"      | false
+  magnitude_type       | "MTYPE"      | false
+  comparison_name      | "CNAME"      | false
+  comparison_magnitude | "CMAG"       | true
+  check_name           | "KNAME"      | true
+  check_magnitude      | "KMAG"       | true
+  airmass              | "AMASS"      | true
+  group                | "GROUP"      | true
+  chart                | "CHART"      | true
+  notes                | "NOTES"      | true
 }
 
 pub const field_count = 15
