@@ -6,15 +6,17 @@ import ./fields
 import ./header { Header }
 import ./magnitude
 import ./problem { Problem, error, warning }
+import ./reading { Reading }
 import ./row { Row }
 import ./tally { Tally }
 
 pub type Checker { now: Moment, header: Header, pub readonly tally: Tally }
+pub data CheckedLine { problems: List<Problem>, reading: Reading? = none }
 
 pub fn Checker.new(now: Moment) -> Checker { Checker { now, header: Header(), tally: Tally {} } }
 
-pub fn Checker.check_line(edit self, bytes: [u8]) -> List<Problem> {
-  var problems = encoding.problems(bytes)
+pub fn Checker.check_line(edit self, bytes: [u8]) -> CheckedLine {
+  var problems = encoding.problems(bytes), reading: Reading? = none
   line = bytes.utf8_lossy()
   if line.is_blank() {
     problems.push(warning("the line is blank; remove it, or begin it with #"))
@@ -22,11 +24,14 @@ pub fn Checker.check_line(edit self, bytes: [u8]) -> List<Problem> {
     problems += @header.read_line(text, is_among_rows: @tally.rows > 0)
   } else {
     if @tally.rows == 0 { problems += @header.missing_parameters() }
-    problems += @check_row(line)
+    checked = @check_row(line)
+    problems += checked.problems
+    reading = checked.reading
+    @tally.add_row(reading?.brightness)
   }
 
   @tally.add_problems(problems)
-  problems
+  CheckedLine { problems, reading }
 }
 
 // Returns the problems that only show once the report has ended.
@@ -37,16 +42,16 @@ pub fn Checker.finish(edit self) -> List<Problem> {
   problems
 }
 
-fn Checker.check_row(edit self, line: Str) -> List<Problem> {
-  @tally.rows += 1
-  separator =
-    @header.delimiter else return [error("the row can't be checked without a valid #DELIM")]
-  row = Row.split(line, separator) catch e { return [error(e.message())] }
-  if magnitude.parse(row.get(:magnitude)) is some(brightness) { @tally.add_magnitude(brightness) }
-  @date_problems(row)
+fn Checker.check_row(self, line: Str) -> CheckedLine {
+  separator = @header.delimiter
+    else return CheckedLine { problems: [error("the row can't be checked without a valid #DELIM")] }
+
+  row = Row.split(line, separator) catch e { return CheckedLine { problems: [error(e.message())] } }
+  problems = @date_problems(row)
     + magnitude.problems(row.get(:magnitude))
     + comparison.problems(row)
     + fields.problems(row)
+  CheckedLine { problems, reading: Reading.from_row(row) }
 }
 
 fn Checker.date_problems(self, row: Row) -> List<Problem> {

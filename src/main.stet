@@ -1,4 +1,4 @@
-// starcheck [FILE]
+// starcheck [--rows] [FILE]
 //
 // Exits with 0 if the report passed, 1 if it has errors, and 2 if it couldn't be read.
 import cli
@@ -8,6 +8,7 @@ import ./checker { Checker }
 // Checks a variable star report in the AAVSO Extended File Format, and lists its problems by line.
 data Options {
   file: cli.FileOrDash?,  // the report; standard input if it's - or left out
+  rows: Bool,             // also print what each row was understood to say
 }
 
 Options is cli.Cli { file as "FILE" }
@@ -17,9 +18,12 @@ fn check_report(options: Options) -> Bool {
   var checker = Checker(Clock.now()), line_number = 0
   io.reader_or_stdin(options.file?.path()).each_line(line => {
     line_number += 1
-    for problem in checker.check_line(line) {
-      Console.print("line {line_number}: {problem.describe()}")
+    checked = checker.check_line(line)
+    if options.rows and checked.reading is some(reading) {
+      Console.print("line {line_number}: {reading.describe()}")
     }
+
+    for problem in checked.problems { Console.print("line {line_number}: {problem.describe()}") }
   })
 
   for problem in checker.finish() { Console.print("end of report: {problem.describe()}") }

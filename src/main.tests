@@ -100,3 +100,19 @@ test "a report whose dates can't be checked fails" with scenarios {
   report = "{header_text().replace("#DATE=JD", each("#", "#DATE=MJD"))}{good_row}\n"
   with_tool(() => { expect run_command("", input: report).exit_code == 1 })
 }
+
+test "--rows shows each row's magnitude or limit, and its method" with scenarios {
+  limit_row = "U GEM,2450702.2,<14.50,na,V,NO,STD,ENSEMBLE,10.1,110,11.090,na,na,X16382L,na"
+  report = "{header_text()}{good_row}\n{limit_row}\n"
+  stdout = """
+    line 6: "SS CYG" was at magnitude 11.235, compared with a single star
+    line 7: "U GEM" was fainter than 14.50, compared with an ensemble
+    line 7: error: CMAG must be na in an ensemble row, not "10.1"
+    2 rows: 1 measurement, 1 fainter-than limit
+    Failed: 1 error, 0 warnings
+
+    """
+  with_tool(() => {
+    expect run_command("--rows", input: report) == CommandResult { exit_code: 1, stdout }
+  })
+}

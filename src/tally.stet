@@ -10,10 +10,12 @@ pub data Tally {
   warnings: Int = 0,
 }
 
-pub fn Tally.add_magnitude(edit self, brightness: Magnitude) {
+pub fn Tally.add_row(edit self, brightness: Magnitude?) {
+  @rows += 1
   match brightness {
-    :measured(_) => @measurements += 1
-    :fainter_than(_) => @limits += 1
+    some(:measured(_)) => @measurements += 1
+    some(:fainter_than(_)) => @limits += 1
+    none => {}
   }
 }
 
