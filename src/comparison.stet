@@ -1,6 +1,6 @@
 // The stars that a magnitude was derived from and confirmed by: CNAME, CMAG, KNAME and KMAG.
 import ./number
-import ./problem { Problem, error, quoted, warning }
+import ./problem { Problem, error, has_error, quoted, warning }
 import ./row { Field, Row, is_absent }
 
 pub type Method = ensemble | single_star
@@ -13,6 +13,8 @@ pub fn method_of(row: Row) -> Method {
 }
 
 pub fn problems(row: Row) -> List<Problem> {
+  claim has_error(result) == not follows_its_method(row)
+
   match method_of(row) {
     :ensemble => ensemble_problems(row)
     :single_star => single_star_problems(row)
@@ -80,4 +82,29 @@ fn star_magnitude_problems(row: Row, field: Field) -> List<Problem> {
 fn names_a_star(text: Str) -> Bool {
   text.bytes.any(byte => byte.is_letter() or byte.is_digit())
     and not placeholders.any(word => text.equals_no_case_ascii(word))
+}
+
+// The rules again, for the claims. These are kept apart from the code above on purpose, and find
+// the fields by their positions in the format.
+pub spec fn follows_its_method(row: Row) -> Bool {
+  comparison_name = row.fields[7].trim()
+  comparison_magnitude = row.fields[8].trim()
+  check_name = row.fields[9].trim()
+  check_magnitude = row.fields[10].trim()
+  if comparison_name.equals_no_case_ascii("ENSEMBLE") {
+    is_left_out(comparison_magnitude) and is_star_name(check_name) and is_number(check_magnitude)
+  } else {
+    is_star_name(comparison_name)
+      and (is_left_out(comparison_magnitude) or is_number(comparison_magnitude))
+      and (is_left_out(check_magnitude) or is_number(check_magnitude))
+  }
+}
+
+spec fn is_left_out(text: Str) -> Bool { text == "" or text.equals_no_case_ascii("na") }
+spec fn is_number(text: Str) -> Bool { not is_left_out(text) and number.parse(text) is not none }
+
+spec fn is_star_name(text: Str) -> Bool {
+  not is_left_out(text)
+    and text.bytes.any(byte => byte is 'a'..='z' | 'A'..='Z' | '0'..='9')
+    and placeholders.all(word => not text.equals_no_case_ascii(word))
 }

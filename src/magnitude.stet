@@ -1,6 +1,6 @@
 // The variable star's own brightness: the MAG field.
 import ./number
-import ./problem { Problem, error, quoted, warning }
+import ./problem { Problem, error, has_error, quoted, warning }
 
 // Each case holds the number as it was written, since trailing zeros show its precision.
 pub type Magnitude = measured(Text) | fainter_than(Text)
@@ -10,12 +10,23 @@ const brightest_likely = -5.0
 const faintest_likely = 25.0
 
 pub fn parse(text: Str) -> Magnitude? {
+  // A number after a less-than sign is kept as a limit, digit for digit.
+  claim if text.starts_with("<") and number.parse(text[1..].trim()) is not none {
+    result is some(:fainter_than(limit)) and limit == text[1..].trim()
+  }
+
+  // A limit never becomes a measurement, nor a measurement a limit.
+  claim if result is some(:measured(value)) { value == text and not text.starts_with("<") }
+  claim if result is some(:fainter_than(_)) { text.starts_with("<") }
+
   digits = digits_of(text)
   _ = try number.parse(digits)
   if text.starts_with("<") { :fainter_than(digits) } else { :measured(digits) }
 }
 
 pub fn problems(text: Str) -> List<Problem> {
+  claim has_error(result) == (parse(text) is none)
+
   value = number.parse(digits_of(text)) else return [
     error("MAG must be a number such as 11.2, or a limit such as <14.5, not {quoted(text)}"),
   ]

@@ -13,6 +13,10 @@ pub fn warning(take message: Text) -> Problem { Problem { severity: :warning, me
 pub fn Problem.is_error(self) -> Bool { @severity is :error }
 pub fn Problem.describe(self) -> Text { "{@severity.name}: {@message}" }
 
+pub spec fn has_error(problems: [Problem]) -> Bool {
+  problems.any(found => found.severity is :error)
+}
+
 // Shows text from the report in a message, without letting it flood or control the terminal.
 pub fn quoted(text: Str) -> Text {
   start = text.first_chars(max_quoted_chars)
