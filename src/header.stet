@@ -24,6 +24,15 @@ pub fn Header.new() -> Header { Header {} }
 
 // `text` is the line without its #.
 pub fn Header.read_line(edit self, text: Str, is_among_rows: Bool) -> List<Problem> {
+  // Only a #DELIM line sets the delimiter, and it always replaces the one before.
+  spec is_delim = text.cut('=').0.trim_end().equals_no_case_ascii("DELIM")
+  claim @delimiter
+    == if is_delim and text.cut('=').1 is some(declared) {
+      delimiter.parse(declared.trim())
+    } else {
+      old @delimiter
+    }
+
   (before, some(value)) = text.cut('=') else return []
   key = before.trim_end()
   parameter = parameter_named(key) else return unknown_key_problems(key)

@@ -1,6 +1,8 @@
 // starcheck [--rows] [FILE]
 //
 // Exits with 0 if the report passed, 1 if it has errors, and 2 if it couldn't be read.
+must only panic explicitly
+
 import cli
 import io
 import ./checker { Checker }

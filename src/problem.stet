@@ -10,7 +10,6 @@ const max_quoted_chars = 40
 pub fn error(take message: Text) -> Problem { Problem { severity: :error, message } }
 pub fn warning(take message: Text) -> Problem { Problem { severity: :warning, message } }
 
-pub fn Problem.is_error(self) -> Bool { @severity is :error }
 pub fn Problem.describe(self) -> Text { "{@severity.name}: {@message}" }
 
 pub spec fn has_error(problems: [Problem]) -> Bool {

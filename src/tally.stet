@@ -1,13 +1,13 @@
 // The counts behind the summary and the verdict.
 import ./magnitude { Magnitude }
-import ./problem { Problem }
+import ./problem { Problem, has_error }
 
 pub data Tally {
-  rows: Int = 0,
-  measurements: Int = 0,
-  limits: Int = 0,
-  errors: Int = 0,
-  warnings: Int = 0,
+  rows: Size = 0,
+  measurements: Size = 0,
+  limits: Size = 0,
+  errors: Size = 0,
+  warnings: Size = 0,
 }
 
 pub fn Tally.add_row(edit self, brightness: Magnitude?) {
@@ -20,8 +20,14 @@ pub fn Tally.add_row(edit self, brightness: Magnitude?) {
 }
 
 pub fn Tally.add_problems(edit self, problems: [Problem]) {
-  @errors += problems.count(found => found.is_error())
-  @warnings += problems.count(found => not found.is_error())
+  claim @passed() == ((old self).passed() and not has_error(problems))
+
+  for found in problems {
+    match found.severity {
+      :error => @errors += 1
+      :warning => @warnings += 1
+    }
+  }
 }
 
 pub fn Tally.passed(self) -> Bool { @errors == 0 }
