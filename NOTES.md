@@ -21,3 +21,24 @@
 5. Each row is judged by its own method, whatever the rows around it use.
 6. Each problem is listed with the number of its line, and one bad row doesn't hide the next.
 7. I'm never told that a report passed if it has an error, or a row that couldn't be checked.
+
+## Other rules
+- Keywords, filter codes and `na` may be in any case, and spaces around a field or value are ignored.
+- There's no quoting: a delimiter inside NOTES, or at the end of a row, makes an extra field.
+- A parameter's name comes right after a # in the first column. `# DELIM=;` is a comment.
+- #DELIM and #DATE govern the rows below them, even when they're late or repeated.
+- A delimiter can't be a space or #, and a tab has to be declared by the word `tab`.
+- Without a valid #DELIM, each row is an error. Without a valid #DATE, dates go unchecked, and the
+  report fails for its header.
+- A comparison or check star's name needs an ASCII letter or digit, and can't be a placeholder: na,
+  n/a, nan, none, null or ENSEMBLE.
+- An empty field counts as `na`.
+- A number is a plain decimal, with no exponent. A space may follow a limit's `<`.
+- A Julian date has seven digits before the point, so a modified Julian date is an error.
+- An EXCEL date is M/D/YYYY H:MM, with optional seconds and AM or PM, in UT.
+- A date is in the future if it's more than an hour ahead of this computer's clock.
+- The longest fields without a warning are NAME 30; CNAME, KNAME and CHART 20; MAG, CMAG and KMAG 8;
+  AMASS 7; MERR 6; and GROUP 5.
+- The summary counts a row as unreadable if it can't be split or its MAG is invalid. `--rows` shows
+  only the problems of such a row. Any other row is a measurement or a limit, even if it has errors.
+- Lines end with LF or CR LF, and a UTF-8 byte-order mark is ignored.

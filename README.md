@@ -1,3 +1,56 @@
 # starcheck
 
-Checks a variable star report in the AAVSO Extended File Format, and lists its problems by line.
+Checks a variable star report in the AAVSO Extended File Format before you submit it, and lists its
+problems by line.
+
+    $ stet build -o tmp/starcheck
+    $ tmp/starcheck examples/report.txt
+    line 10: error: CMAG must be na in an ensemble row, not "10.593"
+    line 11: warning: KNAME names no check star, so nothing confirms this magnitude
+    4 rows: 3 measurements, 1 fainter-than limit
+    Failed: 1 error, 1 warning
+
+With no file, or `-`, it reads standard input. `--rows` also prints how each row was understood:
+
+    line 9: "U GEM" was fainter than 14.5, compared with an ensemble
+
+It exits with 0 if the report passed, even with warnings, with 1 if it has errors, and with 2 if it
+can't be read or the command line is wrong.
+
+## What it checks
+A row has 15 fields: NAME, DATE, MAG, MERR, FILT, TRANS, MTYPE, CNAME, CMAG, KNAME, KMAG, AMASS,
+GROUP, CHART and NOTES. CNAME and CMAG are the comparison star's, and KNAME and KMAG the check star's.
+
+| Part | Errors | Warnings |
+|-|-|-|
+| Header | #TYPE, #OBSCODE, #SOFTWARE, #DELIM or #DATE is missing or invalid; #OBSTYPE isn't CCD, DSLR or PEP | An unknown parameter; a late or repeated one, except #OBSCODE and #DATE |
+| Rows | There are none; a row doesn't have 15 fields when split on #DELIM, which is `comma`, `tab` or a character | A field is too long; an optional one is empty instead of `na` |
+| MAG | It isn't a number, or `<` and a number | It has no decimal point, or is outside -5 to 25 |
+| Ensemble row (CNAME is ENSEMBLE) | It has a CMAG; KNAME names no star; KMAG isn't a number | MTYPE is DIF |
+| Single-star row | CNAME names no star; CMAG or KMAG isn't a number or `na` | CMAG, KNAME or KMAG is missing; KNAME equals CNAME |
+| DATE | It doesn't fit #DATE, which is JD, HJD or EXCEL | It's in the future or before 1900, or has no fraction of a day |
+| Other fields | NAME or FILT is missing; TRANS isn't YES or NO; MTYPE isn't STD, DIF or ABS; MERR or AMASS isn't a number or `na`; MERR is negative | An unknown filter, or O without NOTES; ABS; MERR is 0 or above 1; AMASS is outside 1 to 40; CHART is missing |
+| Any line | Control characters, as in UTF-16 | It's blank, or isn't ASCII |
+
+## What's left out
+This isn't AAVSO's own validator, and a report that passes may still be refused.
+- Nothing is looked up, so star names, AUIDs, observer codes and charts needn't exist.
+- The photometry isn't recomputed, and a check star isn't compared with its catalog magnitude.
+- Rows aren't compared with each other, for duplicates or for what a GROUP holds.
+- Structure inside NOTES isn't read, and the lengths of DATE, NOTES and header values aren't checked.
+- AAVSO's Visual and Exoplanet formats aren't covered.
+
+## What's proved, and what's tested
+Proved, for every input:
+- A row that gets no error has 15 fields when split on the declared delimiter, and obeys the rules
+  for its own method. Among the # lines, only #DELIM changes the delimiter.
+- The comparison star rules give an error exactly when the table's ensemble and single-star rows say.
+- `<` and a number is accepted by the magnitude rule, and is kept and counted as a limit, never as a
+  measurement.
+- The verdict is a pass only if there's a row, every row's magnitude was read, and no line got an
+  error. A warning never fails a report.
+
+Those proofs take as given what counts as a number, the list of placeholder names, and which
+character a #DELIM value stands for. These are only tested, as are the other rules, the warnings, and
+the printing of line numbers, messages and the exit code. The tests compare generated reports with
+a simple model, damage reports at random, and run 200,000 rows through the built program.
