@@ -45,8 +45,8 @@ Proved, for every input:
 - A row that gets no error has 15 fields when split on the declared delimiter, and obeys the rules
   for its own method. Among the # lines, only #DELIM changes the delimiter.
 - The comparison star rules give an error exactly when the table's ensemble and single-star rows say.
-- `<` and a number is accepted by the magnitude rule, and is kept and counted as a limit, never as a
-  measurement.
+- `<` and a number is accepted by the magnitude rule, and read as a limit, never as a measurement.
+  If its row has no error, it's counted as a limit. That's only tested for a row with errors.
 - The verdict is a pass only if there's a row, every row's magnitude was read, and no line got an
   error. A warning never fails a report.
 
