@@ -1,0 +1,63 @@
+// These tests see that each module's rules reach a line, wherever in the report it is.
+import ./helpers { described, good_row, header_text, row_with }
+import ./row { Field }
+
+// Returns the problems of `line`, when it follows the lines in `above`, and the report's verdict.
+fn judged(above: Str, line: Str) -> (List<Text>, Bool) {
+  var checker = Checker(Clock.now())
+  for earlier in above.lines() { _ = checker.check_line(earlier) }
+  problems = checker.check_line(line).problems + checker.finish()
+  (described(problems), checker.tally.passed())
+}
+
+fn header_and_rows(count: Size) -> Text { header_text() + "{good_row}\n".repeat(count) }
+
+test "an error in any field fails the report, in the first row or a later one" {
+  (field, text, message) = each(
+    (Field.star, "", "NAME must identify the variable star"),
+    (Field.date, "x", `DATE must be a Julian date such as 2454101.7563, not "x"`),
+    (Field.magnitude, "x", `MAG must be a number such as 11.2, or a limit such as <14.5, not "x"`),
+    (Field.uncertainty, "-0.1", `MERR "-0.1" is negative`),
+    (Field.filter, "na", "FILT must name a filter, such as V, or CV for unfiltered"),
+    (Field.transformed, "maybe", `TRANS must be YES or NO, not "maybe"`),
+    (Field.magnitude_type, "x", `MTYPE must be STD or DIF, not "x"`),
+    (Field.comparison_name, "na", `CNAME must name the comparison star or say ENSEMBLE, not "na"`),
+    (Field.comparison_magnitude, "x", `CMAG must be a number, not "x"`),
+    (Field.check_magnitude, "x", `KMAG must be a number, not "x"`),
+    (Field.airmass, "x", `AMASS must be a number or na, not "x"`),
+    (Field.notes, "\u{7}", "the line has a control character"),
+  )
+  expect judged(header_and_rows(each(0, 1, 2)), row_with(field, text))
+    == (["error: {message}"], false)
+}
+
+test "a doubt in any module is listed, and the report still passes" {
+  (field, text, message) = each(
+    (Field.date, "2450702", `DATE "2450702" has no fraction of a day`),
+    (Field.magnitude, "<14", `MAG "<14" should have a decimal point`),
+    (Field.check_name, "na", "KNAME names no check star, so nothing confirms this magnitude"),
+    (Field.chart, "na", "CHART should identify the sequence"),
+    (Field.notes, "é", "the line has characters outside ASCII, which may not survive submission"),
+  )
+  expect judged(header_and_rows(each(0, 1, 2)), row_with(field, text))
+    == (["warning: {message}"], true)
+}
+
+test "a comment among the rows has to be plain text too" {
+  expect judged(header_and_rows(1), "# \u{7}")
+    == (["error: the line has a control character"], false)
+}
+
+test "a parameter that's first given among the rows is a warning" {
+  expect judged(header_and_rows(each(1, 2)), "#OBSTYPE=CCD")
+    == (["warning: #OBSTYPE should be given once, before the first row"], true)
+  expect judged("{header_text()}#OBSTYPE=CCD", good_row) == ([], true)
+}
+
+test "a report with no rows is still told what its header lacks" {
+  expect judged("#TYPE=EXTENDED\n#OBSCODE=A\n#DELIM=,", "#DATE=JD")
+    == (
+      ["error: a #SOFTWARE= line is needed before the first row", "error: the report has no rows"],
+      false,
+    )
+}
