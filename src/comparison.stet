@@ -106,5 +106,14 @@ spec fn is_number(text: Str) -> Bool { not is_left_out(text) and number.parse(te
 spec fn is_star_name(text: Str) -> Bool {
   not is_left_out(text)
     and text.bytes.any(byte => byte is 'a'..='z' | 'A'..='Z' | '0'..='9')
-    and placeholders.all(word => not text.equals_no_case_ascii(word))
+    and not is_placeholder(text)
+}
+
+spec fn is_placeholder(word: [u8]) -> Bool {
+  word.equals_no_case_ascii("na")
+    or word.equals_no_case_ascii("n/a")
+    or word.equals_no_case_ascii("nan")
+    or word.equals_no_case_ascii("none")
+    or word.equals_no_case_ascii("null")
+    or word.equals_no_case_ascii("ensemble")
 }

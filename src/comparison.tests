@@ -30,6 +30,13 @@ test "a single-star row must identify its comparison star" {
   expect judged("{each("na", "NA", "", "None", "?")},{each("10.593", "na")},110,11.090") == [:error]
 }
 
+test "a placeholder names neither a comparison star nor a check star" {
+  name = each("na", "N/A", "NaN", "none", "NULL")
+  expect judged("{name},10.593,110,11.090") == [:error]
+  expect judged("ENSEMBLE,na,{name},11.090") == [:error]
+  expect judged("105,10.593,{name},11.090") == [:warning]
+}
+
 test "the rest of a single-star row's doubts are warnings" {
   stars = each("105,na,110,11.090", "105,10.593,na,na", "105,10.593,110,na", "105,10.5,105,10.5")
   expect judged(stars) == [:warning]
