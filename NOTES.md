@@ -31,7 +31,7 @@
 - Without a valid #DELIM, each row is an error. Without a valid #DATE, dates go unchecked, and the
   report fails for its header.
 - A comparison or check star's name needs an ASCII letter or digit, and can't be a placeholder: na,
-  n/a, nan, none, null or ENSEMBLE.
+  n/a, nan, none, null or ENSEMBLE. Marks around one, as in `#N/A` or `"na"`, don't make it a name.
 - An empty field counts as `na`.
 - A number is a plain decimal, with no exponent. A space may follow a limit's `<`.
 - A Julian date has seven digits before the point, so a modified Julian date is an error.

@@ -79,10 +79,16 @@ fn star_magnitude_problems(row: Row, field: Field) -> List<Problem> {
   [error("{field.heading} must be a number, not {quoted(text)}")]
 }
 
+// Marks around a placeholder don't make it a name, as in a spreadsheet's #N/A.
 fn names_a_star(text: Str) -> Bool {
-  text.bytes.any(byte => byte.is_letter() or byte.is_digit())
-    and not placeholders.any(word => text.equals_no_case_ascii(word))
+  claim result == is_star_name(text)
+
+  first = text.bytes.find_where(is_letter_or_digit) else return false
+  last = text.bytes.find_last_where(is_letter_or_digit) else return false
+  not placeholders.any(word => text.bytes[first..last + 1].equals_no_case_ascii(word))
 }
+
+fn is_letter_or_digit(byte: u8) -> Bool { byte.is_letter() or byte.is_digit() }
 
 // The rules again, for the claims. These are kept apart from the code above on purpose, and find
 // the fields by their positions in the format.
@@ -104,10 +110,15 @@ spec fn is_left_out(text: Str) -> Bool { text == "" or text.equals_no_case_ascii
 spec fn is_number(text: Str) -> Bool { not is_left_out(text) and number.parse(text) is not none }
 
 spec fn is_star_name(text: Str) -> Bool {
+  opaque
+  first = text.bytes.find_where(byte => is_alphanumeric(byte)) else return false
+  last = text.bytes.find_last_where(byte => is_alphanumeric(byte)) else return false
   not is_left_out(text)
-    and text.bytes.any(byte => byte is 'a'..='z' | 'A'..='Z' | '0'..='9')
     and not is_placeholder(text)
+    and not is_placeholder(text.bytes[first..last + 1])
 }
+
+spec fn is_alphanumeric(byte: u8) -> Bool { byte is 'a'..='z' | 'A'..='Z' | '0'..='9' }
 
 spec fn is_placeholder(word: [u8]) -> Bool {
   word.equals_no_case_ascii("na")

@@ -37,6 +37,18 @@ test "a placeholder names neither a comparison star nor a check star" {
   expect judged("105,10.593,{name},11.090") == [:warning]
 }
 
+test "marks around a placeholder don't make it a star's name" {
+  name = each("#N/A", `"na"`, "<NA>", "-nan", "(null)", "na\u{a0}", `"ENSEMBLE"`, "ENSEMBLE\u{a0}")
+  expect judged("{name},10.593,110,11.090") == [:error]
+  expect judged("ENSEMBLE,na,{name},11.090") == [:error]
+}
+
+test "a name may have marks around it, or a placeholder inside it" {
+  name = each("#1", "A", "[HH95] SS Cyg-2", "NA 1", "Nanto", "α Lyr")
+  expect judged("{name},10.593,110,11.090").is_empty()
+  expect judged("ENSEMBLE,na,{name},11.090").is_empty()
+}
+
 test "the rest of a single-star row's doubts are warnings" {
   stars = each("105,na,110,11.090", "105,10.593,na,na", "105,10.593,110,na", "105,10.5,105,10.5")
   expect judged(stars) == [:warning]
