@@ -1,7 +1,7 @@
 // The stars that a magnitude was derived from and confirmed by: CNAME, CMAG, KNAME and KMAG.
 import ./number
 import ./problem { Problem, error, has_error, quoted, warning }
-import ./row { Field, Row, is_absent }
+import ./row { Field, Row, is_absent, is_left_out }
 
 pub type Method = ensemble | single_star
 
@@ -106,7 +106,6 @@ pub spec fn follows_its_method(row: Row) -> Bool {
   }
 }
 
-spec fn is_left_out(text: Str) -> Bool { text == "" or text.equals_no_case_ascii("na") }
 spec fn is_number(text: Str) -> Bool { not is_left_out(text) and number.parse(text) is not none }
 
 spec fn is_star_name(text: Str) -> Bool {

@@ -1,7 +1,7 @@
 // The time of an observation: the DATE field, in the format that #DATE declares.
 import time
 import ./number
-import ./problem { Problem, error, quoted, warning }
+import ./problem { Problem, error, has_error, quoted, warning }
 
 pub table DateFormat | description: Str {
   jd                 | "a Julian date such as 2454101.7563"
@@ -16,6 +16,9 @@ const start_of_1970 = 2_440_587.5
 const clock_allowance = 1h
 
 pub fn problems(text: Str, format: DateFormat, now: Moment) -> List<Problem> {
+  // Whether a date is an error never depends on the clock.
+  claim has_error(result) == (parse(text, format) is none)
+
   day = parse(text, format)
     else return [error("DATE must be {format.description}, not {quoted(text)}")]
   if day > julian_date(now + clock_allowance) {
@@ -30,7 +33,7 @@ pub fn problems(text: Str, format: DateFormat, now: Moment) -> List<Problem> {
 }
 
 // Returns the Julian date.
-fn parse(text: Str, format: DateFormat) -> F64? {
+pub fn parse(text: Str, format: DateFormat) -> F64? {
   match format {
     :jd | :hjd => parse_julian(text)
     :excel => julian_date(try parse_excel(text))

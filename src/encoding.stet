@@ -1,9 +1,11 @@
 // A report is plain ASCII text.
-import ./problem { Problem, error, warning }
+import ./problem { Problem, error, has_error, warning }
 
 fn is_control(byte: u8) -> Bool { (byte < ' ' and byte != '\t') or byte == 127 }
 
 pub fn problems(line: [u8]) -> List<Problem> {
+  claim has_error(result) == not is_plain_text(line)
+
   if line.has(0) {
     [error("the line has a zero byte; save the report as plain text, not as UTF-16")]
   } else if line.has('\r') {
@@ -15,6 +17,11 @@ pub fn problems(line: [u8]) -> List<Problem> {
   } else {
     []
   }
+}
+
+// The rule again, for the claims.
+pub spec fn is_plain_text(line: [u8]) -> Bool {
+  every byte in line { byte is not 0..=8 | 10..=31 | 127 }
 }
 
 expect problems("SS CYG\t11.2 ~").is_empty()

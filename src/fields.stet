@@ -1,7 +1,7 @@
 // The rules for the fields that stand alone, and for how any field is written.
 import ./number
-import ./problem { Problem, error, quoted, warning }
-import ./row { Field, Row, is_absent }
+import ./problem { Problem, error, has_error, quoted, warning }
+import ./row { Field, Row, is_absent, is_left_out }
 
 const known_filters: List<Text> = """
   U B V R I J H K TB TG TR CV CR SU SG SR SI SZ
@@ -20,7 +20,15 @@ table max_chars(field: Field) -> Int? {
 }
 
 pub fn problems(row: Row) -> List<Problem> {
-  Field.all.filter_map(field => value_problem(row, field) else form_problem(field, row.get(field)))
+  claim has_error(result) == not are_valid(row)
+
+  Field.all.filter_map(field => field_problem(row, field))
+}
+
+fn field_problem(row: Row, field: Field) -> Problem? {
+  claim (result?.severity == :error) == not is_valid_at(row, Int(field))
+
+  value_problem(row, field) else form_problem(field, row.get(field))
 }
 
 fn value_problem(row: Row, field: Field) -> Problem? {
@@ -99,4 +107,24 @@ fn airmass_problem(text: Str) -> Problem? {
   value = number.parse(text) else return error("AMASS must be a number or na, not {quoted(text)}")
   if 1.0 <= value <= 40.0 { return none }
   warning("AMASS {quoted(text)} is outside the likely range of 1 to 40")
+}
+
+// The rules again, for the claims. These are kept apart from the code above on purpose, and find
+// the fields by their positions in the format.
+pub spec fn are_valid(row: Row) -> Bool {
+  every position in 0..15 { is_valid_at(row, position) }
+}
+
+spec fn is_valid_at(row: Row, position: Int) -> Bool {
+  opaque
+  written = row.fields.get(position) else return false
+  text = written.trim()
+  match position {
+    0 | 4 => not is_left_out(text)  // NAME and FILT
+    3 => is_left_out(text) or (number.parse(text) is some(value) and not value < 0.0)  // MERR
+    5 => text.upper_ascii() is "YES" | "NO"  // TRANS
+    6 => text.upper_ascii() is "STD" | "DIF" | "ABS"  // MTYPE
+    11 => is_left_out(text) or number.parse(text) is not none  // AMASS
+    else => true
+  }
 }

@@ -44,6 +44,9 @@ pub fn Row.get(self, field: Field) -> Str { @fields[Int(field)].trim() }
 // The format writes na for a value that isn't there.
 pub fn is_absent(text: Str) -> Bool { text.is_empty() or text.equals_no_case_ascii("na") }
 
+// The same rule, for the claims. It's kept apart from the code on purpose.
+pub spec fn is_left_out(text: Str) -> Bool { text == "" or text.equals_no_case_ascii("na") }
+
 pub fn WrongFieldCount.message(self) -> Text {
   name = delimiter.describe(@separator)
   hint = if @found == 1 {
