@@ -14,9 +14,20 @@ pub type Checker { now: Moment, header: Header, pub readonly tally: Tally }
   // A report can't pass with a row that wasn't read.
   claim if @tally.passed() { @tally.rows == @tally.measurements + @tally.limits }
 
+  // Nor without a whole header, whose delimiter and date format were understood.
+  claim if @tally.passed() { @header.has_no_refusal() }
+  claim if @tally.passed() and @tally.rows > 0 {
+    @header.is_complete() and @header.delimiter is not none and @header.date_format is not none
+  }
+
 pub data CheckedLine { problems: List<Problem>, reading: Reading? = none }
 
-pub fn Checker.new(now: Moment) -> Checker { Checker { now, header: Header(), tally: Tally {} } }
+pub fn Checker.new(now: Moment) -> Checker {
+  // Nothing is assumed before the first line, such as a usual delimiter.
+  claim result.header.is_empty() and result.tally == Tally {}
+
+  Checker { now, header: Header(), tally: Tally {} }
+}
 
 pub fn Checker.check_line(edit self, bytes: [u8]) -> CheckedLine {
   // Any error fails the report for good, and a warning never does.
@@ -33,6 +44,13 @@ pub fn Checker.check_line(edit self, bytes: [u8]) -> CheckedLine {
     (old @header).delimiter is some(declared)
       and written.bytes.parts(declared).size == 15
       and is_sound_row(Row.split(written, declared), result.reading)
+  }
+
+  // Only a # line changes what was declared, such as the delimiter.
+  claim if written.strip_prefix("#") is some(text) {
+    @header.follows(old @header, text)
+  } else {
+    identical(@header, old @header)
   }
 
   var problems = encoding.problems(bytes), reading: Reading? = none
@@ -82,7 +100,7 @@ fn Checker.check_row(self, line: Str) -> CheckedLine {
 }
 
 fn Checker.date_problems(self, row: Row) -> List<Problem> {
-  // Without a format, the report has already failed for its #DATE line.
+  // Without a format the report fails for its header, as Checker's claims show.
   format = @header.date_format else return []
   date.problems(row.get(:date), format, @now)
 }
