@@ -30,21 +30,28 @@ pub fn Checker.new(now: Moment) -> Checker {
 }
 
 pub fn Checker.check_line(edit self, bytes: [u8]) -> CheckedLine {
+  spec written = bytes.utf8_lossy()
+  spec is_row = not (written.is_blank() or written.starts_with("#"))
+
   // Any error fails the report for good, and a warning never does.
   claim @tally.passed() == ((old @tally).passed() and not has_error(result.problems))
 
-  // A limit is counted as a limit, and never as a measurement.
-  claim if result.reading is some(said) and said.brightness is :fainter_than(_) {
-    @tally.limits == old @tally.limits + 1 and @tally.measurements == old @tally.measurements
+  // A line gets an error if it breaks a rule, and only then.
+  claim has_error(result.problems) == not (old self).may_be_followed_by(bytes)
+
+  // A row is read as it was written, even if it has errors.
+  claim if is_row {
+    is_reading_of(result.reading, written, old @header)
+  } else {
+    result.reading is none
   }
 
-  // Only blank lines and those that begin with # escape the rules for a row.
-  spec written = bytes.utf8_lossy()
-  claim if not (written.is_blank() or written.starts_with("#") or has_error(result.problems)) {
-    (old @header).delimiter is some(declared)
-      and written.bytes.parts(declared).size == 15
-      and is_sound_row(Row.split(written, declared), result.reading)
-  }
+  // A limit is counted as a limit, and never as a measurement.
+  spec is_limit = result.reading?.brightness is some(:fainter_than(_))
+  spec is_measured = result.reading?.brightness is some(:measured(_))
+  claim @tally.rows == old @tally.rows + if is_row { 1 } else { 0 }
+  claim @tally.limits == old @tally.limits + if is_limit { 1 } else { 0 }
+  claim @tally.measurements == old @tally.measurements + if is_measured { 1 } else { 0 }
 
   // Only a # line changes what was declared, such as the delimiter.
   claim if written.strip_prefix("#") is some(text) {
@@ -82,11 +89,8 @@ pub fn Checker.finish(edit self) -> List<Problem> {
 }
 
 fn Checker.check_row(self, line: Str) -> CheckedLine {
-  claim if not has_error(result.problems) {
-    @header.delimiter is some(declared)
-      and line.bytes.parts(declared).size == 15
-      and is_sound_row(Row.split(line, declared), result.reading)
-  }
+  claim has_error(result.problems) == not is_valid_row(line, @header)
+  claim is_reading_of(result.reading, line, @header)
 
   separator = @header.delimiter
     else return CheckedLine { problems: [error("the row can't be checked without a valid #DELIM")] }
@@ -105,8 +109,41 @@ fn Checker.date_problems(self, row: Row) -> List<Problem> {
   date.problems(row.get(:date), format, @now)
 }
 
-// What's true of every row that gets no error.
-spec fn is_sound_row(row: Row, reading: Reading?) -> Bool {
-  said = reading else return false
-  comparison.follows_its_method(row) and magnitude.parse(row.fields[2].trim()) == said.brightness
+// The rules for a line, for the claims.
+spec fn Checker.may_be_followed_by(self, bytes: [u8]) -> Bool {
+  if not encoding.is_plain_text(bytes) { return false }
+  line = bytes.utf8_lossy()
+  if line.is_blank() { return true }
+  if line.starts_with("#") { return header.is_valid_line(line[1..]) }
+
+  // What the header lacks is only reported at the first row.
+  (@tally.rows > 0 or @header.is_complete()) and is_valid_row(line, @header)
+}
+
+// `header` is what the lines above the row have declared.
+spec fn is_valid_row(line: Str, header: Header) -> Bool {
+  opaque
+  declared = header.delimiter else return false
+  if line.bytes.parts(declared).size != 15 { return false }
+  row = Row.split(line, declared) catch _ { return false }
+  has_valid_date = if header.date_format is some(format) {
+    date.parse(row.fields[1].trim(), format) is not none
+  } else {
+    true
+  }
+
+  has_valid_date
+    and magnitude.is_valid(row.fields[2].trim())
+    and comparison.follows_its_method(row)
+    and fields.are_valid(row)
+}
+
+// A row has a reading whenever it can be split and its MAG is valid.
+spec fn is_reading_of(reading: Reading?, line: Str, header: Header) -> Bool {
+  opaque
+  declared = header.delimiter else return reading is none
+  if line.bytes.parts(declared).size != 15 { return reading is none }
+  row = Row.split(line, declared) catch _ { return false }
+  said = reading else return not magnitude.is_valid(row.fields[2].trim())
+  magnitude.is_valid(row.fields[2].trim()) and said.is_true_to(row)
 }

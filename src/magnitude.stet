@@ -10,6 +10,9 @@ const brightest_likely = -5.0
 const faintest_likely = 25.0
 
 pub fn parse(text: Str) -> Magnitude? {
+  claim (result is not none) == is_valid(text)
+  claim if result is some(brightness) { brightness.is_written_as(text) }
+
   // A number after a less-than sign is kept as a limit, digit for digit.
   claim if text.starts_with("<") and number.parse(text[1..].trim()) is not none {
     result is some(:fainter_than(limit)) and limit == text[1..].trim()
@@ -25,7 +28,7 @@ pub fn parse(text: Str) -> Magnitude? {
 }
 
 pub fn problems(text: Str) -> List<Problem> {
-  claim has_error(result) == (parse(text) is none)
+  claim has_error(result) == not is_valid(text)
 
   value = number.parse(digits_of(text)) else return [
     error("MAG must be a number such as 11.2, or a limit such as <14.5, not {quoted(text)}"),
@@ -49,4 +52,16 @@ pub fn problems(text: Str) -> List<Problem> {
 
 fn digits_of(text: Str) -> Str {
   if text.strip_prefix("<") is some(rest) { rest.trim() } else { text }
+}
+
+// The rules again, for the claims. These are kept apart from the code above on purpose.
+pub spec fn is_valid(text: Str) -> Bool {
+  number.parse(if text.starts_with("<") { text[1..].trim() } else { text }) is not none
+}
+
+pub spec fn Magnitude.is_written_as(self, text: Str) -> Bool {
+  match self {
+    :measured(value) => not text.starts_with("<") and value == text
+    :fainter_than(limit) => text.starts_with("<") and limit == text[1..].trim()
+  }
 }

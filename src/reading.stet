@@ -8,11 +8,23 @@ pub data Reading { star: Text, brightness: Magnitude, method: Method }
 
 // Returns none if the row's magnitude can't be read.
 pub fn Reading.from_row(row: Row) -> Reading? {
+  claim (result is not none) == magnitude.is_valid(row.fields[2].trim())
+  claim if result is some(reading) { reading.is_true_to(row) }
+
   brightness = try magnitude.parse(row.get(:magnitude))
   Reading { star: row.get(:star), brightness, method: comparison.method_of(row) }
 }
 
 pub fn Reading.describe(self) -> Text {
+  claim result.ends_with(", compared with an ensemble") == (@method is :ensemble)
+  claim result.ends_with(", compared with a single star") == (@method is :single_star)
+
+  // A limit is shown as a limit, with its digits as they were written.
+  claim match @brightness {
+    :measured(value) => result.starts_with("{quoted(@star)} was at magnitude {value},")
+    :fainter_than(limit) => result.starts_with("{quoted(@star)} was fainter than {limit},")
+  }
+
   brightness = match @brightness {
     :measured(value) => "at magnitude {value}"
     :fainter_than(limit) => "fainter than {limit}"
@@ -24,4 +36,11 @@ pub fn Reading.describe(self) -> Text {
   }
 
   "{quoted(@star)} was {brightness}, compared with {method}"
+}
+
+// For the claims, this finds NAME, MAG and CNAME by their positions in the format.
+pub spec fn Reading.is_true_to(self, row: Row) -> Bool {
+  @star == row.fields[0].trim()
+    and @brightness.is_written_as(row.fields[2].trim())
+    and (@method is :ensemble) == row.fields[7].trim().equals_no_case_ascii("ENSEMBLE")
 }
