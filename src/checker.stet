@@ -39,6 +39,12 @@ pub fn Checker.check_line(edit self, bytes: [u8]) -> CheckedLine {
   // A line gets an error if it breaks a rule, and only then.
   claim has_error(result.problems) == not (old self).may_be_followed_by(bytes)
 
+  // Given the header, all that's said of a row comes from that row, and not from those above it.
+  claim @now == old @now
+  claim if is_row and (old @tally.rows > 0 or (old @header).is_complete()) {
+    result.problems == encoding.problems(bytes) + check_row(written, old @header, old @now).problems
+  }
+
   // A row is read as it was written, even if it has errors.
   claim if is_row {
     is_reading_of(result.reading, written, old @header)
@@ -68,7 +74,7 @@ pub fn Checker.check_line(edit self, bytes: [u8]) -> CheckedLine {
     problems += @header.read_line(text, is_among_rows: @tally.rows > 0)
   } else {
     if @tally.rows == 0 { problems += @header.missing_parameters() }
-    checked = @check_row(line)
+    checked = check_row(line, @header, @now)
     problems += checked.problems
     reading = checked.reading
     @tally.add_row(reading?.brightness)
@@ -88,25 +94,26 @@ pub fn Checker.finish(edit self) -> List<Problem> {
   problems
 }
 
-fn Checker.check_row(self, line: Str) -> CheckedLine {
-  claim has_error(result.problems) == not is_valid_row(line, @header)
-  claim is_reading_of(result.reading, line, @header)
+// This isn't given the checker, so that it can't see anything of the other rows.
+fn check_row(line: Str, header: Header, now: Moment) -> CheckedLine {
+  claim has_error(result.problems) == not is_valid_row(line, header)
+  claim is_reading_of(result.reading, line, header)
 
-  separator = @header.delimiter
+  separator = header.delimiter
     else return CheckedLine { problems: [error("the row can't be checked without a valid #DELIM")] }
 
   row = Row.split(line, separator) catch e { return CheckedLine { problems: [error(e.message())] } }
-  problems = @date_problems(row)
+  problems = date_problems(row, header, now)
     + magnitude.problems(row.get(:magnitude))
     + comparison.problems(row)
     + fields.problems(row)
   CheckedLine { problems, reading: Reading.from_row(row) }
 }
 
-fn Checker.date_problems(self, row: Row) -> List<Problem> {
+fn date_problems(row: Row, header: Header, now: Moment) -> List<Problem> {
   // Without a format the report fails for its header, as Checker's claims show.
-  format = @header.date_format else return []
-  date.problems(row.get(:date), format, @now)
+  format = header.date_format else return []
+  date.problems(row.get(:date), format, now)
 }
 
 // The rules for a line, for the claims.
