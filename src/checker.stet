@@ -87,6 +87,7 @@ pub fn Checker.check_line(edit self, bytes: [u8]) -> CheckedLine {
 // Returns the problems that only show once the report has ended.
 pub fn Checker.finish(edit self) -> List<Problem> {
   claim @tally.passed() == ((old @tally).passed() and @tally.rows > 0)
+  claim has_error(result) == (@tally.rows == 0)
 
   if @tally.rows > 0 { return [] }
   problems = @header.missing_parameters() + [error("the report has no rows")]

@@ -5,7 +5,8 @@ must only panic explicitly
 
 import cli
 import io
-import ./checker { Checker }
+import ./checker { CheckedLine, Checker }
+import ./problem { has_error }
 
 // Checks a variable star report in the AAVSO Extended File Format, and lists its problems by line.
 data Options {
@@ -17,15 +18,39 @@ Options is cli.Cli { file as "FILE" }
 
 // Prints the problems and the summary, and returns whether the report passed.
 fn check_report(options: Options) -> Bool {
+  // It passes only if no line got an error, and a row was read.
+  claim if succeeds and result {
+    every Checker.check_line returned checked { not has_error(checked.problems) }
+  }
+
+  claim if succeeds and result {
+    any Checker.check_line returned checked { checked.reading is not none }
+  }
+
+  // It only fails for an error that was found.
+  claim if succeeds and not result {
+    (any Checker.check_line returned checked { has_error(checked.problems) })
+      or any Checker.finish returned problems { has_error(problems) }
+  }
+
+  // The last line that's printed says the same.
+  claim if succeeds {
+    last Console.print(text) returned _ and text.starts_with("Passed") == result
+  }
+
+  // What's found in each line is printed once, with that line's number.
+  claim before print_findings(number, checked, _) {
+    number == Checker.check_line.calls.size
+      and last Checker.check_line returned latest
+      and identical(latest, checked)
+  }
+
+  claim if succeeds { print_findings.calls.size == Checker.check_line.calls.size }
+
   var checker = Checker(Clock.now()), line_number = 0
   io.reader_or_stdin(options.file?.path()).each_line(line => {
     line_number += 1
-    checked = checker.check_line(line)
-    if options.rows and checked.reading is some(reading) {
-      Console.print("line {line_number}: {reading.describe()}")
-    }
-
-    for problem in checked.problems { Console.print("line {line_number}: {problem.describe()}") }
+    print_findings(line_number, checker.check_line(line), show_reading: options.rows)
   })
 
   for problem in checker.finish() { Console.print("end of report: {problem.describe()}") }
@@ -34,7 +59,27 @@ fn check_report(options: Options) -> Bool {
   checker.tally.passed()
 }
 
+fn print_findings(line_number: Int, checked: CheckedLine, show_reading: Bool) {
+  claim if show_reading and checked.reading is some(reading) {
+    any Console.print(text) returned _ { text == "line {line_number}: {reading.describe()}" }
+  }
+
+  claim every problem in checked.problems {
+    any Console.print(text) returned _ { text == "line {line_number}: {problem.describe()}" }
+  }
+
+  if show_reading and checked.reading is some(reading) {
+    Console.print("line {line_number}: {reading.describe()}")
+  }
+
+  for problem in checked.problems { Console.print("line {line_number}: {problem.describe()}") }
+}
+
 fn main() -> u8 {
+  claim if check_report returned true { result == 0 }
+  claim if check_report returned false { result == 1 }
+  claim if check_report failed _ { result == 2 }
+
   options = cli.read<Options>("starcheck") catch e { return cli.report(e) }
   passed = check_report(options) catch e { return io.report(2, "starcheck: {e}") }
   if passed { 0 } else { 1 }

@@ -43,6 +43,8 @@ pub fn Tally.summary(self) -> Text {
 }
 
 pub fn Tally.verdict(self) -> Text {
+  claim result.starts_with("Passed") == (@errors == 0)
+
   outcome = if @passed() { "Passed" } else { "Failed" }
   "{outcome}: {@errors.with_noun("error")}, {@warnings.with_noun("warning")}"
 }
