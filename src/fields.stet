@@ -22,16 +22,12 @@ table max_chars(field: Field) -> Int? {
 pub fn problems(row: Row) -> List<Problem> {
   claim has_error(result) == not are_valid(row)
 
-  Field.all.filter_map(field => field_problem(row, field))
-}
-
-fn field_problem(row: Row, field: Field) -> Problem? {
-  claim (result?.severity == :error) == not is_valid_at(row, Int(field))
-
-  value_problem(row, field) else form_problem(field, row.get(field))
+  Field.all.filter_map(field => value_problem(row, field) else form_problem(field, row.get(field)))
 }
 
 fn value_problem(row: Row, field: Field) -> Problem? {
+  claim (result?.severity == :error) == not is_valid_at(row, Int(field))
+
   text = row.get(field)
   match field {
     :star => if is_absent(text) { error("NAME must identify the variable star") } else { none }
