@@ -35,3 +35,41 @@ test "an unlikely date is a warning" {
   expect described(problems(text, :jd, j2000)) == ["warning: DATE \"{text}\" {doubt}"]
   expect severities(problems("12/31/9999 23:59", :excel, j2000)) == [:warning]
 }
+
+test "a Julian date has exactly seven digits before the point" {
+  format: DateFormat = each(:jd, :hjd)
+  expect parse(each("1000000.0", "9999999.9"), format) is not none
+  expect parse(each("999999.9", "10000000.0"), format) is none
+  expect severities(problems("2450702", format, j2000)) == [:warning]
+}
+
+test "an Excel date has four digits in its year, and no signs" {
+  expect parse(each("1/1/999 1:00", "1/1/01999 1:00", "+1/1/1999 1:00", "1/1/1999 1:-0"), :excel)
+    is none
+}
+
+// 1900 and 2100 aren't leap years, and 2000 is.
+test "the days from 1900 to 2100 follow each other, and no other day exists" {
+  var midnight = 2_415_020.5
+  for year in 1900..=2100 {
+    february = if year % 4 == 0 and year != 1900 and year != 2100 { 29 } else { 28 }
+    for index, days in [31, february, 31, 30, 31, 30, 31, 31, 30, 31, 30, 31] {
+      expect parse("{index + 1}/0/{year} 0:00", :excel) is none
+      expect parse("{index + 1}/1/{year} 0:00", :excel) == midnight
+      midnight += F64(days)
+      expect parse("{index + 1}/{days}/{year} 0:00", :excel) == midnight - 1.0
+      expect parse("{index + 1}/{days + 1}/{year} 0:00", :excel) is none
+    }
+  }
+}
+
+test "an Excel time is read to the second, on either clock" {
+  (am, pm) = each(("AM", "PM"), ("a.m", "p.m"), ("A.M.", "P.M."))
+  for hour in 0..24 {
+    expected = j2000 + 1h * (hour - 12) + 7m + 59s
+    half = if hour < 12 { am } else { pm }
+    expect parse_excel("1/1/2000 {hour}:07:59") == expected
+    expect parse_excel("1/1/2000 {(hour + 11) % 12 + 1}:07:59 {half}") == expected
+    expect (parse_excel("1/1/2000 {hour}:07 {am}") is none) == (hour == 0 or hour > 12)
+  }
+}

@@ -1,0 +1,27 @@
+// The proofs take parse's word for what a number is, so it's compared with a plain grammar here.
+fn is_decimal(text: Str) -> Bool {
+  unsigned = if text.starts_with("+") or text.starts_with("-") { text[1..] } else { text }
+  unsigned.bytes.all(byte => byte is '0'..='9' | '.')
+    and unsigned.bytes.any(byte => byte is '0'..='9')
+    and unsigned.count(".") <= 1
+}
+
+test "a short text is a number exactly when it's a plain decimal" {
+  symbols = ["0", "7", ".", "+", "-", "e", "<", " "]
+  var texts: List<Text> = [""]
+  for _ in 0..5 {
+    texts = texts.flat_map(text => symbols.map(symbol => "{text}{symbol}"))
+    expect texts.filter(text => (parse(text) is not none) != is_decimal(text)) == []
+  }
+}
+
+test "a decimal is read as its value" (thousandths: u32) {
+  text = "{thousandths / 1000}.{(thousandths % 1000).zero_pad(3)}"
+  expect parse(text) == F64(thousandths) / 1000.0
+  expect parse("-{text}") == -F64(thousandths) / 1000.0
+}
+
+test "a number may have any count of digits, if an F64 can hold it" {
+  expect parse("{"0".repeat(400)}14.5{"0".repeat(400)}") == 14.5
+  expect parse("9".repeat(400)) is none
+}
