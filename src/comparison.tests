@@ -62,3 +62,8 @@ test "a differential magnitude suits only a single comparison star" {
   expect judged("105,10.593,110,11.090", "DIF").is_empty()
   expect judged("ENSEMBLE,na,110,11.090", "DIF") == [:warning]
 }
+
+test "the doubts are found in any case" {
+  expect judged("hd 1,10.5,HD 1,10.5") == [:warning]
+  expect judged("ensemble,na,110,11.090", "dif") == [:warning]
+}

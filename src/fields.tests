@@ -48,3 +48,30 @@ test "a field that's too long is a warning" {
   expect judged(field, "1".repeat(limit + 1)) == [:warning]
   expect judged(:notes, "x".repeat(5000)).is_empty()
 }
+
+// The warnings about how one field is written, whatever its value means.
+fn form_warning(field: Field, text: Str) -> Text? { form_problem(field, text)?.message }
+
+test "each field has the length limit that NOTES.md gives" {
+  limits = [30, 0, 8, 6, 0, 0, 0, 20, 8, 20, 8, 7, 5, 20, 0]  // 0 is for no limit.
+  headings = "NAME DATE MAG MERR FILT TRANS MTYPE CNAME CMAG KNAME KMAG AMASS GROUP CHART NOTES"
+  for at, heading in headings.words().list() {
+    (field, limit) = (Field.all[at], limits[at])
+    expect form_warning(field, "é".repeat(if limit == 0 { 5000 } else { limit })) is none
+    if limit > 0 {
+      text = "1".repeat(limit + 1)
+      expect form_warning(field, text) == "{heading} \"{text}\" is longer than {limit} characters"
+    }
+  }
+}
+
+test "only the optional fields are told to say na" {
+  optional = Field.all.filter(field => form_warning(field, "") is not none)
+  expect optional.map(field => field.heading).join(" ")
+    == "MERR CMAG KNAME KMAG AMASS GROUP CHART NOTES"
+}
+
+test "the usual filter codes are known" {
+  codes = "U B V R I J H K TB TG TR CV CR SU SG SR SI SZ STU STV STB STY STHBW STHBN MA MB MI ZS Y"
+  for code in "{codes} HA HAC".words() { expect judged(:filter, code).is_empty() }
+}

@@ -67,3 +67,12 @@ test "the latest delimiter holds, and a refused one leaves none" {
   _ = header.read_line("DELIM=;;", is_among_rows: false)
   expect header.delimiter is none
 }
+
+test "a parameter that can't change is a warning if it's late or repeated" {
+  line = each("TYPE=EXTENDED", "SOFTWARE=A", "DELIM=,", "OBSTYPE=CCD")
+  doubt = "warning: #{line.cut('=').0} should be given once, before the first row"
+  var late = Header(), repeated = Header()
+  expect described(late.read_line(line, is_among_rows: true)) == [doubt]
+  expect repeated.read_line(line, is_among_rows: false).is_empty()
+  expect described(repeated.read_line(line, is_among_rows: false)) == [doubt]
+}

@@ -61,6 +61,12 @@ test "a report with no rows fails" with scenarios {
   })
 }
 
+test "all that an empty report lacks is listed at its end" with scenarios {
+  with_tool(() => {
+    expect run_command("", input: "").stdout.count("end of report: error: ") == 6
+  })
+}
+
 test "a row with another delimiter than the declared one is an error" with scenarios {
   report = "{header_text("tab")}{good_row}\n{good_row.replace(",", "\t")}\n"
   stdout = """
@@ -114,6 +120,55 @@ test "--rows shows each row's magnitude or limit, and its method" with scenarios
     """
   with_tool(() => {
     expect run_command("--rows", input: report) == CommandResult { exit_code: 1, stdout }
+  })
+}
+
+test "a #DELIM line governs the rows below it, and every problem is counted" with scenarios {
+  limit_row = good_row.replace("11.235", "<14.5").replace(",", ";")
+  report = "{header_text()}{good_row}\n\n#DELIM=;\n{good_row}\n{limit_row}\n#DELIM=\n{limit_row}\n"
+  stdout = """
+    line 7: warning: the line is blank; remove it, or begin it with #
+    line 8: warning: #DELIM should be given once, before the first row
+    line 9: error: expected 15 fields separated by ";", but found 1; does #DELIM match the rows?
+    line 11: error: #DELIM must be the word comma or tab, or one visible ASCII character other than #, not ""
+    line 11: warning: #DELIM should be given once, before the first row
+    line 12: error: the row can't be checked without a valid #DELIM
+    4 rows: 1 measurement, 1 fainter-than limit, 2 unreadable
+    Failed: 3 errors, 3 warnings
+
+    """
+  with_tool(() => {
+    expect run_command("", input: report) == CommandResult { exit_code: 1, stdout }
+  })
+}
+
+test "dates are compared with this computer's clock" with scenarios {
+  with_tool(() => {
+    today = 2_440_587.5 + F64(Clock.now().seconds()) / 86_400.0
+    (now, later) = (today.to_fixed(4), (today + 0.05).to_fixed(4))
+    rows = [now, later].map(date => good_row.replace("2450702.1234", date))
+    stdout = """
+      line 7: warning: DATE "{later}" is in the future
+      2 rows: 2 measurements, 0 fainter-than limits
+      Passed: 0 errors, 1 warning
+
+      """
+    expect run_command("", input: header_text() + rows.join("\n")) == CommandResult { stdout }
+  })
+}
+
+test "--rows doesn't let a star's name control the terminal" with scenarios {
+  report = header_text() + good_row.replace("SS CYG", "\u{1b}[2J")
+  with_tool(() => {
+    expect run_command("--rows", input: report).stdout.starts_with("line 6: \"\u{fffd}[2J\" was at")
+  })
+}
+
+test "a wrong command line gets no verdict" with scenarios {
+  arguments = each("--row", "a.txt b.txt")
+  with_tool(() => {
+    outcome = run_command(arguments, input: header_text() + good_row)
+    expect outcome.exit_code == 2 and outcome.stdout == ""
   })
 }
 

@@ -20,3 +20,9 @@ test "a row has exactly 15 fields" {
   line = each("{good_row},", "{good_row.trim_suffix("na")}\"moon, haze\"")
   expect Row.split(line, ',') fails WrongFieldCount { found: 16, .. }
 }
+
+test "the hint suits the number of fields" {
+  expect WrongFieldCount { found: 14, separator: ';' }.message()
+    == `expected 15 fields separated by ";", but found 14; write na for a value that's missing`
+  expect WrongFieldCount { found: 16, separator: ';' }.message().ends_with("even in quotes")
+}
