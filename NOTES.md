@@ -12,6 +12,10 @@
 - May CMAG or KMAG be a fainter-than limit? We say no: the spec's limits are the row's own
   magnitude, and a star that wasn't seen can't be compared with.
 - May the delimiter be `|`? We accept it, though AAVSO may now reserve it for use inside NOTES.
+- May the delimiter be `<`? We accept it, though a limit then can't be written: its row is split at
+  the sign, and is an error. That's the one case where rule 1 overrides the first half of rule 2.
+- Which other words stand for no star? Only the placeholders listed below are refused, so `unknown`,
+  `N.A.` and a spreadsheet's `#REF!` pass as names.
 
 ## Rules that must always hold
 1. My rows are split on the delimiter that I declared, and never on a guessed one.

@@ -61,3 +61,13 @@ test "a report with no rows is still told what its header lacks" {
       false,
     )
 }
+
+test "a limit never turns into a measurement when the delimiter is <" {
+  var checker = Checker(Clock.now())
+  for line in header_text("<").lines() { _ = checker.check_line(line) }
+
+  // Without its last field, the row has 15 parts again.
+  row = row_with(:magnitude, "<14.5").trim_suffix(each("", ",na")).replace(",", "<")
+  expect checker.check_line(row).reading is none
+  expect not checker.tally.passed()
+}
