@@ -42,15 +42,28 @@ This isn't AAVSO's own validator, and a report that passes may still be refused.
 
 ## What's proved, and what's tested
 Proved, for every input:
-- A row that gets no error has 15 fields when split on the declared delimiter, and obeys the rules
-  for its own method. Among the # lines, only #DELIM changes the delimiter.
-- The comparison star rules give an error exactly when the table's ensemble and single-star rows say.
-- `<` and a number is accepted by the magnitude rule, and read as a limit, never as a measurement.
-  If its row has no error, it's counted as a limit. That's only tested for a row with errors.
-- The verdict is a pass only if there's a row, every row's magnitude was read, and no line got an
-  error. A warning never fails a report.
+- **Errors.** A line gets an error exactly when the table's Errors column says so. So a good row gets
+  none, whether its MAG is a measurement or a limit. A name with no letter or digit, or a placeholder
+  such as `nan` or `#N/A`, is never taken for a comparison or check star.
+- **The delimiter.** A row is split on the character that the latest #DELIM line wrote or named.
+  There's none before that line, and no other line changes it. #DATE governs dates in the same way.
+- **Limits.** If a row can be split and its MAG is `<` and a number, it's read, counted and worded
+  for `--rows` as a limit, digit for digit, and never as a measurement, even if the row has errors.
+- **Methods.** A row is judged, and worded for `--rows`, by the method that its own CNAME gives.
+  Its errors and warnings don't depend on the rows above it, except that the first row is also told
+  what the header lacks.
+- **Line numbers.** Every problem that's found in a line is printed, with that line's number.
+- **The verdict.** A report passes only if its header is whole and valid, it has a row, every row's
+  magnitude was read, and no line got an error. It only fails for an error, and never for a warning.
+  The last line begins with "Passed" just for a pass. The exit code is then 0, or 1 for a failure,
+  or 2 if the report can't be read.
 
-Those proofs take as given what counts as a number, the list of placeholder names, and which
-character a #DELIM value stands for. These are only tested, as are the other rules, the warnings, and
-the printing of line numbers, messages and the exit code. The tests compare generated reports with
-a simple model, damage reports at random, and run 200,000 rows through the built program.
+Where the proofs stop, these are only tested:
+- What counts as a number and as a date, which the proofs take as given. Both are compared with
+  plain models.
+- Reading the input and handing each of its lines to the checker, and reading the command line.
+- Which doubts get a warning, the messages' wording, the printing of the summary's counts and of the
+  problems at the end of a report, and that a report can't control the terminal.
+
+The tests also compare generated reports with a simple model, damage reports at random, and run
+200,000 rows through the built program. No rule relies on a check at run time.
