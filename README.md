@@ -41,7 +41,7 @@ This isn't AAVSO's own validator, and a report that passes may still be refused.
 - AAVSO's Visual and Exoplanet formats aren't covered.
 
 ## What's proved, and what's tested
-Proved, for every input:
+Proved, for every input, unless the program is stopped or runs out of memory:
 - **Errors.** A line gets an error exactly when the table's Errors column says so. So a good row gets
   none, whether its MAG is a measurement or a limit. A name with no letter or digit, or a placeholder
   such as `nan` or `#N/A`, is never taken for a comparison or check star.
@@ -62,8 +62,9 @@ Where the proofs stop, these are only tested:
 - What counts as a number and as a date, which the proofs take as given. Both are compared with
   plain models.
 - Reading the input and handing each of its lines to the checker, and reading the command line.
-- Which doubts get a warning, the messages' wording, the printing of the summary's counts and of the
-  problems at the end of a report, and that a report can't control the terminal.
+- Which doubts get a warning, and how a problem is worded, including its "error" or "warning" label.
+- Printing the summary's counts and the problems at the end of a report.
+- That a report's text can't control the terminal.
 
 The tests also compare generated reports with a simple model, damage reports at random, and run
 200,000 rows through the built program. No rule relies on a check at run time.
