@@ -43,6 +43,12 @@ test "marks around a placeholder don't make it a star's name" {
   expect judged("ENSEMBLE,na,{name},11.090") == [:error]
 }
 
+test "a spreadsheet's error, or another way to say none, isn't a star's name" {
+  name = each("#REF!", "#VALUE!", "#NAME?", "Err:502", "N.A.", "unknown")
+  expect judged("{name},10.593,110,11.090") == [:error]
+  expect judged("ENSEMBLE,na,{name},11.090") == [:error]
+}
+
 test "a name may have marks around it, or a placeholder inside it" {
   name = each("#1", "A", "[HH95] SS Cyg-2", "NA 1", "Nanto", "α Lyr")
   expect judged("{name},10.593,110,11.090").is_empty()
