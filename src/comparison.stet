@@ -110,20 +110,24 @@ spec fn is_number(text: Str) -> Bool { not is_left_out(text) and number.parse(te
 
 spec fn is_star_name(text: Str) -> Bool {
   opaque
-  first = text.bytes.find_where(byte => is_alphanumeric(byte)) else return false
-  last = text.bytes.find_last_where(byte => is_alphanumeric(byte)) else return false
+  word = text.bytes.filter(byte => byte is 'a'..='z' | 'A'..='Z' | '0'..='9')
   not is_left_out(text)
-    and not is_placeholder(text)
-    and not is_placeholder(text.bytes[first..last + 1])
+    and not word.is_empty()
+    and not is_placeholder(word)
+    and not (text.has('#') and text.has('!'))
+    and not (text.has('#') and text.has('?'))
+    and not text.contains("Err:")
 }
-
-spec fn is_alphanumeric(byte: u8) -> Bool { byte is 'a'..='z' | 'A'..='Z' | '0'..='9' }
 
 spec fn is_placeholder(word: [u8]) -> Bool {
   word.equals_no_case_ascii("na")
-    or word.equals_no_case_ascii("n/a")
     or word.equals_no_case_ascii("nan")
+    or word.equals_no_case_ascii("nil")
     or word.equals_no_case_ascii("none")
     or word.equals_no_case_ascii("null")
+    or word.equals_no_case_ascii("unknown")
+    or word.equals_no_case_ascii("undefined")
+    or word.equals_no_case_ascii("missing")
+    or word.equals_no_case_ascii("indef")
     or word.equals_no_case_ascii("ensemble")
 }

@@ -49,6 +49,47 @@ test "a spreadsheet's error, or another way to say none, isn't a star's name" {
   expect judged("ENSEMBLE,na,{name},11.090") == [:error]
 }
 
+test "no marks, wherever they are, make a placeholder a star's name" (insertions: List<(u8, u8)>) {
+  words = "na NaN nil None NULL Unknown undefined missing INDEF ENSEMBLE".words().list()
+  marks = "./\\-_ #*?!:<>()[]'\"\u{a0}\u{2013}".char_list()
+  var chars = words[each(0..words.size)].char_list()
+  for (at, mark) in insertions {
+    chars.insert(Int(at) % (chars.size + 1), marks[Int(mark) % marks.size])
+  }
+
+  name = chars.map(char => "{char}").join("")
+  expect judged("{name},10.593,110,11.090") == [:error]
+  expect judged("ENSEMBLE,na,{name},11.090") == [:error]
+}
+
+test "no spreadsheet's error, in any language, is a star's name" (letters: List<u8>) {
+  code = letters.map(letter => "{Char('A' + letter % 26)}").join("")
+  name = each("#{code}!", "#{code}?", "#{code}/0!", "\"#{code}!\"", "Err:5{letters.size}")
+  expect judged("{name},10.593,110,11.090") == [:error]
+  expect judged("ENSEMBLE,na,{name},11.090") == [:error]
+}
+
+const constellations = """
+  And Ant Aps Aqr Aql Ara Ari Aur Boo Cae Cam Cnc CVn CMa CMi Cap Car Cas Cen Cep Cet Cha Cir Col
+  Com CrA CrB Crv Crt Cru Cyg Del Dor Dra Equ Eri For Gem Gru Her Hor Hya Hyi Ind Lac Leo LMi Lep
+  Lib Lup Lyn Lyr Men Mic Mon Mus Nor Oct Oph Ori Pav Peg Per Phe Pic Psc PsA Pup Pyx Ret Sge Sgr
+  Sco Scl Sct Ser Sex Tau Tel Tri TrA Tuc UMa UMi Vel Vir Vol Vul
+  """
+
+test "every star that's named by letters and a constellation is accepted" {
+  letters = "ABCDEFGHIJKLMNOPQRSTUVWXYZ".char_list().map(letter => "{letter}")
+  prefixes = letters + letters.flat_map(first => letters.map(second => first + second)) + ["α"]
+  for constellation in constellations.words() {
+    expect prefixes.filter(prefix => not names_a_star("{prefix} {constellation}")) == []
+  }
+}
+
+test "every star that's named by a label or a catalog's number is accepted" (number: u16) {
+  prefix = each("", "#", "C", "#C", "NA ", "HD ", "BD+43 ", "V", "000-BCP-", "TYC 3196-")
+  expect judged("{prefix}{number},10.593,A,11.090").is_empty()
+  expect judged("ENSEMBLE,na,{prefix}{number},11.090").is_empty()
+}
+
 test "a name may have marks around it, or a placeholder inside it" {
   name = each("#1", "A", "[HH95] SS Cyg-2", "NA 1", "Nanto", "α Lyr")
   expect judged("{name},10.593,110,11.090").is_empty()
