@@ -14,8 +14,8 @@
 - May the delimiter be `|`? We accept it, though AAVSO may now reserve it for use inside NOTES.
 - May the delimiter be `<`? We accept it, though a limit then can't be written: its row is split at
   the sign, and is an error. That's the one case where rule 1 overrides the first half of rule 2.
-- Which other words stand for no star? Only the placeholders listed below are refused, so `unknown`,
-  `N.A.` and a spreadsheet's `#REF!` pass as names.
+- Which other words stand for no star? Only the placeholders listed below are refused, so `TBD`,
+  `0`, `-999` and a German spreadsheet's `#NV` pass as names.
 
 ## Rules that must always hold
 1. My rows are split on the delimiter that I declared, and never on a guessed one.
@@ -35,7 +35,9 @@
 - Without a valid #DELIM, each row is an error. Without a valid #DATE, dates go unchecked, and the
   report fails for its header.
 - A comparison or check star's name needs an ASCII letter or digit, and can't be a placeholder: na,
-  n/a, nan, none, null or ENSEMBLE. Marks around one, as in `#N/A` or `"na"`, don't make it a name.
+  nan, nil, none, null, unknown, undefined, missing, INDEF or ENSEMBLE. Marks and spaces, as in
+  `#N/A` or `N.A.`, don't make one a name.
+- Nor is a spreadsheet's error a name. That's text with `Err:`, or with a # and a ! or ?.
 - An empty field counts as `na`.
 - A number is a plain decimal, with no exponent. A space may follow a limit's `<`.
 - A Julian date has seven digits before the point, so a modified Julian date is an error.

@@ -6,7 +6,9 @@ import ./row { Field, Row, is_absent, is_left_out }
 pub type Method = ensemble | single_star
 
 // What programs and people write in a name's place.
-const placeholders: List<Text> = ["na", "n/a", "nan", "none", "null", "ensemble"]
+const placeholders: List<Text> = [
+  "na", "nan", "nil", "none", "null", "unknown", "undefined", "missing", "indef", "ensemble",
+]
 
 pub fn method_of(row: Row) -> Method {
   if row.get(:comparison_name).equals_no_case_ascii("ENSEMBLE") { :ensemble } else { :single_star }
@@ -79,16 +81,19 @@ fn star_magnitude_problems(row: Row, field: Field) -> List<Problem> {
   [error("{field.heading} must be a number, not {quoted(text)}")]
 }
 
-// Marks around a placeholder don't make it a name, as in a spreadsheet's #N/A.
+// Marks don't make a placeholder a name, as in N.A. or "na".
 fn names_a_star(text: Str) -> Bool {
   claim result == is_star_name(text)
 
-  first = text.bytes.find_where(is_letter_or_digit) else return false
-  last = text.bytes.find_last_where(is_letter_or_digit) else return false
-  not placeholders.any(word => text.bytes[first..last + 1].equals_no_case_ascii(word))
+  if is_spreadsheet_error(text) { return false }
+  word = text.bytes.filter(byte => byte.is_letter() or byte.is_digit())
+  not word.is_empty() and not placeholders.any(it => word.equals_no_case_ascii(it))
 }
 
-fn is_letter_or_digit(byte: u8) -> Bool { byte.is_letter() or byte.is_digit() }
+// Such as #REF!, #NAME? or Err:502. Most are translated, so they're known by their form.
+fn is_spreadsheet_error(text: Str) -> Bool {
+  (text.has('#') and (text.has('!') or text.has('?'))) or text.contains("Err:")
+}
 
 // The rules again, for the claims. These are kept apart from the code above on purpose, and find
 // the fields by their positions in the format.
