@@ -1,14 +1,10 @@
 // The stars that a magnitude was derived from and confirmed by: CNAME, CMAG, KNAME and KMAG.
+import ./names { is_name, is_valid_name }
 import ./number
 import ./problem { Problem, error, has_error, quoted, warning }
 import ./row { Field, Row, is_absent, is_left_out }
 
 pub type Method = ensemble | single_star
-
-// What programs and people write in a name's place.
-const placeholders: List<Text> = [
-  "na", "nan", "nil", "none", "null", "unknown", "undefined", "missing", "indef", "ensemble",
-]
 
 pub fn method_of(row: Row) -> Method {
   if row.get(:comparison_name).equals_no_case_ascii("ENSEMBLE") { :ensemble } else { :single_star }
@@ -31,7 +27,7 @@ fn ensemble_problems(row: Row) -> List<Problem> {
   }
 
   check_name = row.get(:check_name)
-  if not names_a_star(check_name) {
+  if not is_name(check_name) {
     found.push(error("KNAME must name a check star in an ensemble row, not {quoted(check_name)}"))
   }
 
@@ -49,7 +45,7 @@ fn ensemble_problems(row: Row) -> List<Problem> {
 fn single_star_problems(row: Row) -> List<Problem> {
   var found = List<Problem>()
   name = row.get(:comparison_name)
-  if not names_a_star(name) {
+  if not is_name(name) {
     found.push(error("CNAME must name the comparison star or say ENSEMBLE, not {quoted(name)}"))
   } else if is_absent(row.get(:comparison_magnitude)) {
     found.push(warning("CMAG gives no magnitude for comparison star {quoted(name)}"))
@@ -63,7 +59,7 @@ fn single_star_problems(row: Row) -> List<Problem> {
 // A single-star row can do without a check star, so these are only doubts.
 fn check_star_doubt(row: Row) -> Text? {
   name = row.get(:check_name)
-  if not names_a_star(name) {
+  if not is_name(name) {
     "KNAME names no check star, so nothing confirms this magnitude"
   } else if name.equals_no_case_ascii(row.get(:comparison_name)) {
     "KNAME and CNAME are both {quoted(name)}, but the check star must be a separate star"
@@ -81,20 +77,6 @@ fn star_magnitude_problems(row: Row, field: Field) -> List<Problem> {
   [error("{field.heading} must be a number, not {quoted(text)}")]
 }
 
-// Marks don't make a placeholder a name, as in N.A. or "na".
-fn names_a_star(text: Str) -> Bool {
-  claim result == is_star_name(text)
-
-  if is_spreadsheet_error(text) { return false }
-  word = text.bytes.filter(byte => byte.is_letter() or byte.is_digit())
-  not word.is_empty() and not placeholders.any(it => word.equals_no_case_ascii(it))
-}
-
-// Such as #REF!, #NAME? or Err:502. Most are translated, so they're known by their form.
-fn is_spreadsheet_error(text: Str) -> Bool {
-  (text.has('#') and (text.has('!') or text.has('?'))) or text.contains("Err:")
-}
-
 // The rules again, for the claims. These are kept apart from the code above on purpose, and find
 // the fields by their positions in the format.
 pub spec fn follows_its_method(row: Row) -> Bool {
@@ -103,36 +85,12 @@ pub spec fn follows_its_method(row: Row) -> Bool {
   check_name = row.fields[9].trim()
   check_magnitude = row.fields[10].trim()
   if comparison_name.equals_no_case_ascii("ENSEMBLE") {
-    is_left_out(comparison_magnitude) and is_star_name(check_name) and is_number(check_magnitude)
+    is_left_out(comparison_magnitude) and is_valid_name(check_name) and is_number(check_magnitude)
   } else {
-    is_star_name(comparison_name)
+    is_valid_name(comparison_name)
       and (is_left_out(comparison_magnitude) or is_number(comparison_magnitude))
       and (is_left_out(check_magnitude) or is_number(check_magnitude))
   }
 }
 
 spec fn is_number(text: Str) -> Bool { not is_left_out(text) and number.parse(text) is not none }
-
-spec fn is_star_name(text: Str) -> Bool {
-  opaque
-  word = text.bytes.filter(byte => byte is 'a'..='z' | 'A'..='Z' | '0'..='9')
-  not is_left_out(text)
-    and not word.is_empty()
-    and not is_placeholder(word)
-    and not (text.has('#') and text.has('!'))
-    and not (text.has('#') and text.has('?'))
-    and not text.contains("Err:")
-}
-
-spec fn is_placeholder(word: [u8]) -> Bool {
-  word.equals_no_case_ascii("na")
-    or word.equals_no_case_ascii("nan")
-    or word.equals_no_case_ascii("nil")
-    or word.equals_no_case_ascii("none")
-    or word.equals_no_case_ascii("null")
-    or word.equals_no_case_ascii("unknown")
-    or word.equals_no_case_ascii("undefined")
-    or word.equals_no_case_ascii("missing")
-    or word.equals_no_case_ascii("indef")
-    or word.equals_no_case_ascii("ensemble")
-}
