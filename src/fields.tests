@@ -24,6 +24,12 @@ test "a required field can't be left out" {
   expect judged(each(:star, :filter, :transformed, :magnitude_type), each("", "na")) == [:error]
 }
 
+test "a placeholder doesn't stand in for the star, the filter or the chart" {
+  text = each("nan", "None", "N/A", "--", `""`)
+  expect judged(each(:star, :filter), text) == [:error]
+  expect judged(:chart, text) == [:warning]
+}
+
 test "a value of the wrong kind is an error" {
   expect judged(each(:uncertainty, :transformed, :magnitude_type, :airmass), "x") == [:error]
   expect judged(:uncertainty, "-0.01") == [:error]
