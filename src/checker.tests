@@ -43,6 +43,14 @@ test "a doubt in any module is listed, and the report still passes" {
     == (["warning: {message}"], true)
 }
 
+test "what can't name a comparison star can't name anything else" (choices: List<u8>) {
+  pieces = ["n", "a", "N/A", "None", "REF", "1", "#", "!", "-", ".", " ", "\""]
+  text = " " + choices.first_items(4).map(at => pieces[Int(at) % pieces.size]).join("")
+  (_, is_star) = judged(header_text(), row_with(:comparison_name, text))
+  expect judged(header_text(), row_with(each(:star, :filter), text)).1 == is_star
+  expect judged(header_text(), row_with(each(:check_name, :chart), text)).0.is_empty() == is_star
+}
+
 test "a comment among the rows has to be plain text too" {
   expect judged(header_and_rows(1), "# \u{7}")
     == (["error: the line has a control character"], false)

@@ -1,4 +1,5 @@
 // The rules for the fields that stand alone, and for how any field is written.
+import ./names { is_valid_name }
 import ./number
 import ./problem { Problem, error, has_error, quoted, warning }
 import ./row { Field, Row, is_absent, is_left_out }
@@ -116,7 +117,7 @@ spec fn is_valid_at(row: Row, position: Int) -> Bool {
   written = row.fields.get(position) else return false
   text = written.trim()
   match position {
-    0 | 4 => not is_left_out(text)  // NAME and FILT
+    0 | 4 => is_valid_name(text)  // NAME and FILT
     3 => is_left_out(text) or (number.parse(text) is some(value) and not value < 0.0)  // MERR
     5 => text.upper_ascii() is "YES" | "NO"  // TRANS
     6 => text.upper_ascii() is "STD" | "DIF" | "ABS"  // MTYPE
