@@ -34,9 +34,9 @@
 - A delimiter can't be a space or #, and a tab has to be declared by the word `tab`.
 - Without a valid #DELIM, each row is an error. Without a valid #DATE, dates go unchecked, and the
   report fails for its header.
-- A comparison or check star's name needs an ASCII letter or digit, and can't be a placeholder: na,
-  nan, nil, none, null, unknown, undefined, missing, INDEF or ENSEMBLE. Marks and spaces, as in
-  `#N/A` or `N.A.`, don't make one a name.
+- A name, in NAME, FILT, CNAME, KNAME or CHART, is missing if it has no ASCII letter or digit, or is
+  a placeholder: na, nan, nil, none, null, unknown, undefined, missing, INDEF or ENSEMBLE. Marks and
+  spaces, as in `#N/A` or `N.A.`, don't make one a name.
 - Nor is a spreadsheet's error a name. That's text with `Err:`, or with a # and a ! or ?.
 - An empty field counts as `na`.
 - A number is a plain decimal, with no exponent. A space may follow a limit's `<`.

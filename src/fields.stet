@@ -1,5 +1,5 @@
 // The rules for the fields that stand alone, and for how any field is written.
-import ./names { is_valid_name }
+import ./names { is_name, is_valid_name }
 import ./number
 import ./problem { Problem, error, has_error, quoted, warning }
 import ./row { Field, Row, is_absent, is_left_out }
@@ -31,13 +31,13 @@ fn value_problem(row: Row, field: Field) -> Problem? {
 
   text = row.get(field)
   match field {
-    :star => if is_absent(text) { error("NAME must identify the variable star") } else { none }
+    :star => if is_name(text) { none } else { error("NAME must identify the variable star") }
     :uncertainty => uncertainty_problem(text)
     :filter => filter_problem(text, notes: row.get(:notes))
     :transformed => transformed_problem(text)
     :magnitude_type => magnitude_type_problem(text)
     :airmass => airmass_problem(text)
-    :chart => if is_absent(text) { warning("CHART should identify the sequence") } else { none }
+    :chart => if is_name(text) { none } else { warning("CHART should identify the sequence") }
     :group | :notes => none
 
     // The modules date, magnitude and comparison judge these.
@@ -72,7 +72,7 @@ fn uncertainty_problem(text: Str) -> Problem? {
 
 fn filter_problem(text: Str, notes: Str) -> Problem? {
   code = text.upper_ascii()
-  if is_absent(text) {
+  if not is_name(text) {
     error("FILT must name a filter, such as V, or CV for unfiltered")
   } else if not known_filters.has(code) {
     warning("FILT {quoted(text)} isn't a filter code that this checker knows")
