@@ -51,6 +51,12 @@ test "what can't name a comparison star can't name anything else" (choices: List
   expect judged(header_text(), row_with(each(:check_name, :chart), text)).0.is_empty() == is_star
 }
 
+test "a row that a spreadsheet's error turned into a comment is pointed out" {
+  name = each("#N/A", "#REF!")
+  doubt = "the line looks like a row whose NAME is \"{name}\", but its # makes it a comment"
+  expect judged(header_and_rows(1), row_with(:star, name)) == (["warning: {doubt}"], true)
+}
+
 test "a comment among the rows has to be plain text too" {
   expect judged(header_and_rows(1), "# \u{7}")
     == (["error: the line has a control character"], false)
