@@ -43,9 +43,14 @@ test "a doubt in any module is listed, and the report still passes" {
     == (["warning: {message}"], true)
 }
 
-test "what can't name a comparison star can't name anything else" (choices: List<u8>) {
+// A short text that's often a name, and often a placeholder or a spreadsheet's error.
+fn drawn_name(choices: [u8]) -> Text {
   pieces = ["n", "a", "N/A", "None", "REF", "1", "#", "!", "-", ".", " ", "\""]
-  text = " " + choices.first_items(4).map(at => pieces[Int(at) % pieces.size]).join("")
+  choices.first_items(4).map(at => pieces[Int(at) % pieces.size]).join("")
+}
+
+test "what can't name a comparison star can't name anything else" (choices: List<u8>) {
+  text = " {drawn_name(choices)}"  // The space keeps the row from beginning with #.
   (_, is_star) = judged(header_text(), row_with(:comparison_name, text))
   expect judged(header_text(), row_with(each(:star, :filter), text)).1 == is_star
   expect judged(header_text(), row_with(each(:check_name, :chart), text)).0.is_empty() == is_star
@@ -55,6 +60,24 @@ test "a row that a spreadsheet's error turned into a comment is pointed out" {
   name = each("#N/A", "#REF!")
   doubt = "the line looks like a row whose NAME is \"{name}\", but its # makes it a comment"
   expect judged(header_and_rows(1), row_with(:star, name)) == (["warning: {doubt}"], true)
+}
+
+test "a row that names no star is never passed over in silence" (choices: List<u8>) {
+  name = each("", "#") + drawn_name(choices)
+  (declared, separator) = each((",", ","), (";", ";"), ("tab", "\t"))
+  (_, is_star) = judged(header_text(), row_with(:comparison_name, name))
+  above = header_text(declared) + good_row.replace(",", separator)
+  row = row_with(:star, name).replace(",", separator)
+  expect judged(above, row).0.is_empty() == is_star
+
+  // What broke its name may have broken its magnitude too.
+  expect is_star or not judged(above, row.replace("11.235", "#N/A")).0.is_empty()
+}
+
+test "headings, rules and rows that were commented out are plain comments" {
+  headings = Field.all.map(field => field.heading).join(",")
+  comment = each(headings, good_row, " {good_row}", ",".repeat(14), "---,".repeat(14), "N/A")
+  expect judged(header_and_rows(each(1, 2)), "#{comment}") == ([], true)
 }
 
 test "a comment among the rows has to be plain text too" {
