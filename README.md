@@ -24,7 +24,7 @@ GROUP, CHART and NOTES. CNAME and CMAG are the comparison star's, and KNAME and 
 | Part | Errors | Warnings |
 |-|-|-|
 | Header | #TYPE, #OBSCODE, #SOFTWARE, #DELIM or #DATE is missing or invalid; #OBSTYPE isn't CCD, DSLR or PEP | An unknown parameter; a late or repeated one, except #OBSCODE and #DATE |
-| Rows | There are none; a row doesn't have 15 fields when split on #DELIM, which is `comma`, `tab` or a character | A field is too long; an optional one is empty instead of `na` |
+| Rows | There are none; a row doesn't have 15 fields when split on #DELIM, which is `comma`, `tab` or a character | A field is too long; an optional one is empty instead of `na`; a NAME such as `#N/A` has made the row a comment |
 | MAG | It isn't a number, or `<` and a number | It has no decimal point, or is outside -5 to 25 |
 | Ensemble row (CNAME is ENSEMBLE) | It has a CMAG; KNAME names no star; KMAG isn't a number | MTYPE is DIF |
 | Single-star row | CNAME names no star; CMAG or KMAG isn't a number or `na` | CMAG, KNAME or KMAG is missing; KNAME equals CNAME |

@@ -5,7 +5,8 @@ import ./encoding
 import ./fields
 import ./header { Header }
 import ./magnitude
-import ./problem { Problem, error, has_error, warning }
+import ./names { is_name }
+import ./problem { Problem, error, has_error, quoted, warning }
 import ./reading { Reading }
 import ./row { Row }
 import ./tally { Tally }
@@ -72,6 +73,7 @@ pub fn Checker.check_line(edit self, bytes: [u8]) -> CheckedLine {
     problems.push(warning("the line is blank; remove it, or begin it with #"))
   } else if line.strip_prefix("#") is some(text) {
     problems += @header.read_line(text, is_among_rows: @tally.rows > 0)
+    if lost_row_doubt(line, @header) is some(doubt) { problems.push(warning(doubt)) }
   } else {
     if @tally.rows == 0 { problems += @header.missing_parameters() }
     checked = check_row(line, @header, @now)
@@ -115,6 +117,15 @@ fn date_problems(row: Row, header: Header, now: Moment) -> List<Problem> {
   // Without a format the report fails for its header, as Checker's claims show.
   format = header.date_format else return []
   date.problems(row.get(:date), format, now)
+}
+
+// A spreadsheet's #N/A or #REF! in NAME turns its row into a comment. A row that was commented out
+// on purpose still names its star, and a ruled line has no digits.
+fn lost_row_doubt(comment: Str, header: Header) -> Text? {
+  row = Row.split(comment, try header.delimiter) catch _ { return none }
+  name = row.get(:star)
+  if is_name(name) or not comment.bytes.any(byte => byte.is_digit()) { return none }
+  "the line looks like a row whose NAME is {quoted(name)}, but its # makes it a comment"
 }
 
 // The rules for a line, for the claims.
