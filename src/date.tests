@@ -73,3 +73,8 @@ test "an Excel time is read to the second, on either clock" {
     expect (parse_excel("1/1/2000 {hour}:07 {am}") is none) == (hour == 0 or hour > 12)
   }
 }
+
+test "a time that has lost digits doesn't pass unremarked" {
+  expect severities(problems("2450702.", :jd, j2000)) == [:warning]
+  expect severities(problems("1/1/1999 12:5", :excel, j2000)) == [:error]
+}
