@@ -78,3 +78,24 @@ test "a time that has lost digits doesn't pass unremarked" {
   expect severities(problems("2450702.", :jd, j2000)) == [:warning]
   expect severities(problems("1/1/1999 12:5", :excel, j2000)) == [:error]
 }
+
+test "a date that's cut short only passes unremarked if it's still a whole date" {
+  (format, text, whole_sizes) = each(
+    (DateFormat.jd, "2450702.125", [9, 10, 11]),
+    (DateFormat.hjd, "2450702.000", [9, 10, 11]),
+    (DateFormat.excel, "9/10/1997 2:57:42 PM", [14, 17, 20]),
+    (DateFormat.excel, "12/31/1999 11:05:09 AM", [16, 19, 22]),
+  )
+  for size in 0..=text.size {
+    start = text.first_bytes(size)
+    if not start.ends_with(" ") {  // A field is trimmed before it's judged.
+      expect problems(start, format, j2000).is_empty() == whole_sizes.has(size)
+    }
+  }
+}
+
+test "minutes and seconds have two digits each" {
+  (minutes, seconds) = (each("", "5", "05", "005"), each("", ":", ":7", ":07", ":007"))
+  expect (parse("1/1/1999 1:{minutes}{seconds}{each("", " PM")}", :excel) is not none)
+    == (minutes == "05" and seconds is "" | ":07")
+}
