@@ -41,7 +41,8 @@
 - An empty field counts as `na`.
 - A number is a plain decimal, with no exponent. A space may follow a limit's `<`.
 - A Julian date has seven digits before the point, so a modified Julian date is an error.
-- An EXCEL date is M/D/YYYY H:MM, with optional seconds and AM or PM, in UT.
+- An EXCEL date is M/D/YYYY H:MM, with optional seconds and AM or PM, in UT. Minutes and seconds
+  have two digits each.
 - A date is in the future if it's more than an hour ahead of this computer's clock.
 - The longest fields without a warning are NAME 30; CNAME, KNAME and CHART 20; MAG, CMAG and KMAG 8;
   AMASS 7; MERR 6; and GROUP 5.

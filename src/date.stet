@@ -25,7 +25,7 @@ pub fn problems(text: Str, format: DateFormat, now: Moment) -> List<Problem> {
     [warning("DATE {quoted(text)} is in the future")]
   } else if day < start_of_1900 {
     [warning("DATE {quoted(text)} is before 1900")]
-  } else if format is not :excel and not text.has('.') {
+  } else if format is not :excel and not has_fraction(text) {
     [warning("DATE {quoted(text)} has no fraction of a day")]
   } else {
     []
@@ -48,6 +48,8 @@ fn parse_julian(text: Str) -> F64? {
   if 1_000_000.0 <= day < 10_000_000.0 { day } else { none }
 }
 
+fn has_fraction(day: Str) -> Bool { day.has('.') and not day.ends_with(".") }
+
 fn parse_excel(text: Str) -> Moment? {
   (calendar, some(clock)) = text.cut(' ') else return none
   [month, day, year] = calendar.split('/').list() else return none
@@ -63,7 +65,7 @@ fn parse_time(text: Str) -> time.TimeOfDay? {
   (minutes, seconds) = rest.cut(':')
   var hour = try digits(hours)
   if suffix is some(half) { hour = try hour_of_day(hour, half.trim()) }
-  time.TimeOfDay.of(hour, try digits(minutes), try digits(seconds else "0"))
+  time.TimeOfDay.of(hour, try two_digits(minutes), try two_digits(seconds else "00"))
 }
 
 fn hour_of_day(hour: Int, half: Str) -> Int? {
@@ -76,3 +78,7 @@ fn hour_of_day(hour: Int, half: Str) -> Int? {
 }
 
 fn digits(text: Str) -> Int? { text.parse_digits(10) }
+
+fn two_digits(text: Str) -> Int? {
+  if text.size == 2 { digits(text) } else { none }
+}
