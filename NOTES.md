@@ -13,9 +13,17 @@
   magnitude, and a star that wasn't seen can't be compared with.
 - May the delimiter be `|`? We accept it, though AAVSO may now reserve it for use inside NOTES.
 - May the delimiter be `<`? We accept it, though a limit then can't be written: its row is split at
-  the sign, and is an error. That's the one case where rule 1 overrides the first half of rule 2.
+  the sign, and is an error. If that row also lacks its DATE, it's counted as a measurement, though
+  it still fails. That's the one case where rule 1 overrides rule 2. We could refuse `<` instead.
 - Which other words stand for no star? Only the placeholders listed below are refused, so `TBD`,
   `0`, `-999` and a German spreadsheet's `#NV` pass as names.
+- Should a row whose NAME is `#N/A` or `#REF!` fail the report? The format makes it a comment, so
+  it's a warning, and the observation is left out unless the observer acts on it.
+- Should a CNAME such as `ENSEMBLE 5` or `ENSAMBLE` be doubted? It's taken as one star's name, so
+  its row escapes the ensemble rules.
+- Should it be a warning if CNAME or KNAME is the variable star itself, or if CMAG or KMAG is a
+  stand-in such as 99.999? They pass without one.
+- Should the header that a spreadsheet pads, as in `#DATE=JD,,,,`, be accepted? It's an error.
 
 ## Rules that must always hold
 1. My rows are split on the delimiter that I declared, and never on a guessed one.
@@ -48,4 +56,4 @@
   AMASS 7; MERR 6; and GROUP 5.
 - The summary counts a row as unreadable if it can't be split or its MAG is invalid. `--rows` shows
   only the problems of such a row. Any other row is a measurement or a limit, even if it has errors.
-- Lines end with LF or CR LF, and a UTF-8 byte-order mark is ignored.
+- Lines end with LF or CR LF, and a UTF-8 byte-order mark at the start of the input is ignored.

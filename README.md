@@ -15,7 +15,7 @@ With no file, or `-`, it reads standard input. `--rows` also prints how each row
     line 9: "U GEM" was fainter than 14.5, compared with an ensemble
 
 It exits with 0 if the report passed, even with warnings, with 1 if it has errors, and with 2 if it
-can't be read or the command line is wrong.
+can't be read or the command line is wrong. If its output can't be written, it exits with 101.
 
 ## What it checks
 A row has 15 fields: NAME, DATE, MAG, MERR, FILT, TRANS, MTYPE, CNAME, CMAG, KNAME, KMAG, AMASS,
@@ -30,7 +30,7 @@ GROUP, CHART and NOTES. CNAME and CMAG are the comparison star's, and KNAME and 
 | Single-star row | CNAME names no star; CMAG or KMAG isn't a number or `na` | CMAG, KNAME or KMAG is missing; KNAME equals CNAME |
 | DATE | It doesn't fit #DATE, which is JD, HJD or EXCEL | It's in the future or before 1900, or has no fraction of a day |
 | Other fields | NAME or FILT is missing; TRANS isn't YES or NO; MTYPE isn't STD, DIF or ABS; MERR or AMASS isn't a number or `na`; MERR is negative | An unknown filter, or O without NOTES; ABS; MERR is 0 or above 1; AMASS is outside 1 to 40; CHART is missing |
-| Any line | Control characters, as in UTF-16 | It's blank, or isn't ASCII |
+| Any line | ASCII control characters other than tab, as in UTF-16 | It's blank, or isn't ASCII |
 
 ## What's left out
 This isn't AAVSO's own validator, and a report that passes may still be refused.
@@ -41,10 +41,10 @@ This isn't AAVSO's own validator, and a report that passes may still be refused.
 - AAVSO's Visual and Exoplanet formats aren't covered.
 
 ## What's proved, and what's tested
-Proved, for every input, unless the program is stopped or runs out of memory:
+Proved, for every input, unless the program is stopped, runs out of memory or can't print:
 - **Errors.** A line gets an error exactly when the table's Errors column says so. So a good row gets
-  none, whether its MAG is a measurement or a limit. A name with no letter or digit, or a placeholder
-  such as `nan` or `#N/A`, is never taken for a comparison or check star.
+  none, whether its MAG is a measurement or a limit. The placeholders that NOTES.md lists, such as
+  `nan`, `N.A.` and `#REF!`, never pass for a star that the row has to name. Other ones may.
 - **The delimiter.** A row is split on the character that the latest #DELIM line wrote or named.
   There's none before that line, and no other line changes it. #DATE governs dates in the same way.
 - **Limits.** If a row can be split and its MAG is `<` and a number, it's read, counted and worded
@@ -58,11 +58,14 @@ Proved, for every input, unless the program is stopped or runs out of memory:
   The last line begins with "Passed" just for a pass. The exit code is then 0, or 1 for a failure,
   or 2 if the report can't be read.
 
+A line that begins with # is never a row in these rules, even if it was meant as one.
+
 Where the proofs stop, these are only tested:
 - What counts as a number and as a date, which the proofs take as given. Both are compared with
   plain models.
 - Reading the input and handing each of its lines to the checker, and reading the command line.
-- Which doubts get a warning, and how a problem is worded, including its "error" or "warning" label.
+- Which doubts get a warning, including a row that has become a comment.
+- How a problem is worded, including its "error" or "warning" label.
 - Printing the summary's counts and the problems at the end of a report.
 - That a report's text can't control the terminal.
 
