@@ -88,6 +88,24 @@ test "a limit passes, and isn't counted as a measurement" with scenarios {
   })
 }
 
+test "a delimiter that would take a limit apart is refused" with scenarios {
+  (declared, row) = each(
+    ("<", "SS CYG<<14.5<na<V<NO<STD<105<10.593<110<11.090<1.561<na<X16382L<na"),
+    (".", "SS CYG.2460702.<14.5.V.NO.STD.105.10.110.11.1.na.X16382L.na"),
+  )
+  stdout = """
+    line 4: error: #DELIM can't be "{declared}", since magnitudes are written with it
+    line 6: error: the row can't be checked without a valid #DELIM
+    1 row: 0 measurements, 0 fainter-than limits, 1 unreadable
+    Failed: 2 errors, 0 warnings
+
+    """
+  with_tool(() => {
+    expect run_command(each("", "--rows"), input: "{header_text(declared)}{row}\n")
+      == CommandResult { exit_code: 1, stdout }
+  })
+}
+
 test "a #DATE line governs the rows below it" with scenarios {
   excel_row = good_row.replace("2450702.1234", "9/10/1997 2:57:42 PM")
   report = "{header_text()}{good_row}\n#DATE=EXCEL\n{excel_row}\n#DATE=JD\n{excel_row}\n"
