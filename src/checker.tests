@@ -108,3 +108,21 @@ test "a limit never turns into a measurement when the delimiter is <" {
   expect checker.check_line(row).reading is none
   expect not checker.tally.passed()
 }
+
+// Whether a limit with these digits is lost or changed, though its delimiter was accepted.
+fn breaks_limit(declared: Str, digits: Str) -> Bool {
+  var checker = Checker(Clock.now())
+  _ = checker.check_line("#DELIM={declared}")
+  separator = checker.header.delimiter else return false
+
+  // The other fields are empty, since the delimiter may be a letter.
+  fields = Field.all.map(field => if field is :magnitude { "<{digits}" } else { "" })
+  reading = checker.check_line(fields.join("{Char(separator)}")).reading else return true
+  reading.brightness != :fainter_than(digits)
+}
+
+test "under every delimiter that's accepted, a limit can be written and is kept" {
+  declarations = List.filled_by(256, code => "{Char(u8(code))}") + ["comma", "tab"]
+  limits = ["14.5", "+14.5", "-0.5", "01234.56789"]
+  expect declarations.filter(declared => limits.any(digits => breaks_limit(declared, digits))) == []
+}
