@@ -12,9 +12,6 @@
 - May CMAG or KMAG be a fainter-than limit? We say no: the spec's limits are the row's own
   magnitude, and a star that wasn't seen can't be compared with.
 - May the delimiter be `|`? We accept it, though AAVSO may now reserve it for use inside NOTES.
-- May the delimiter be `<`? We accept it, though a limit then can't be written: its row is split at
-  the sign, and is an error. If that row also lacks its DATE, it's counted as a measurement, though
-  it still fails. That's the one case where rule 1 overrides rule 2. We could refuse `<` instead.
 - Which other words stand for no star? Only the placeholders listed below are refused, so `TBD`,
   `0`, `-999` and a German spreadsheet's `#NV` pass as names.
 - Should a row whose NAME is `#N/A` or `#REF!` fail the report? The format makes it a comment, so
@@ -33,13 +30,16 @@
 5. Each row is judged by its own method, whatever the rows around it use.
 6. Each problem is listed with the number of its line, and one bad row doesn't hide the next.
 7. I'm never told that a report passed if it has an error, or a row that couldn't be checked.
+8. Under every delimiter that's accepted, a limit such as `<14.5` can be written, and is kept as a
+   limit.
 
 ## Other rules
 - Keywords, filter codes and `na` may be in any case, and spaces around a field or value are ignored.
 - There's no quoting: a delimiter inside NOTES, or at the end of a row, makes an extra field.
 - A parameter's name comes right after a # in the first column. `# DELIM=;` is a comment.
 - #DELIM and #DATE govern the rows below them, even when they're late or repeated.
-- A delimiter can't be a space or #, and a tab has to be declared by the word `tab`.
+- A delimiter can't be a space or #, or a character that magnitudes are written with: `<`, `.`, `+`,
+  `-` or a digit. A tab has to be declared by the word `tab`.
 - Without a valid #DELIM, each row is an error. Without a valid #DATE, dates go unchecked, and the
   report fails for its header.
 - A name, in NAME, FILT, CNAME, KNAME or CHART, is missing if it has no ASCII letter or digit, or is

@@ -24,7 +24,7 @@ GROUP, CHART and NOTES. CNAME and CMAG are the comparison star's, and KNAME and 
 | Part | Errors | Warnings |
 |-|-|-|
 | Header | #TYPE, #OBSCODE, #SOFTWARE, #DELIM or #DATE is missing or invalid; #OBSTYPE isn't CCD, DSLR or PEP | An unknown parameter; a late or repeated one, except #OBSCODE and #DATE |
-| Rows | There are none; a row doesn't have 15 fields when split on #DELIM, which is `comma`, `tab` or a character | A field is too long; an optional one is empty instead of `na`; a NAME such as `#N/A` has made the row a comment |
+| Rows | There are none; a row doesn't have 15 fields when split on #DELIM, which is `comma`, `tab` or a visible character other than `#`, `<`, `.`, `+`, `-` or a digit | A field is too long; an optional one is empty instead of `na`; a NAME such as `#N/A` has made the row a comment |
 | MAG | It isn't a number, or `<` and a number | It has no decimal point, or is outside -5 to 25 |
 | Ensemble row (CNAME is ENSEMBLE) | It has a CMAG; KNAME names no star; KMAG isn't a number | MTYPE is DIF |
 | Single-star row | CNAME names no star; CMAG or KMAG isn't a number or `na` | CMAG, KNAME or KMAG is missing; KNAME equals CNAME |
@@ -63,6 +63,7 @@ A line that begins with # is never a row in these rules, even if it was meant as
 Where the proofs stop, these are only tested:
 - What counts as a number and as a date, which the proofs take as given. Both are compared with
   plain models.
+- That no accepted delimiter takes a limit apart. Each one is tried.
 - Reading the input and handing each of its lines to the checker, and reading the command line.
 - Which doubts get a warning, including a row that has become a comment.
 - How a problem is worded, including its "error" or "warning" label.

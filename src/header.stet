@@ -74,6 +74,10 @@ fn Header.declare(edit self, parameter: Parameter, value: Str) -> List<Problem> 
     :detector => (value.upper_ascii() is "CCD" | "DSLR" | "PEP", "CCD, DSLR or PEP")
     :delimiter => {
       @delimiter = delimiter.parse(value)
+      if delimiter.is_used_in_magnitudes(value) {
+        return [error("#DELIM can't be {quoted(value)}, since magnitudes are written with it")]
+      }
+
       (@delimiter is not none, "the word comma or tab, or one visible ASCII character other than #")
     }
     :date_format => {

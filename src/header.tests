@@ -32,6 +32,13 @@ test "invalid values are errors" {
   expect severities(problems_at_top(line)) == [:error]
 }
 
+test "a character that magnitudes are written with is refused as a delimiter" {
+  for char in "<.+-0123456789".chars {
+    expect described(problems_at_top("DELIM= {char} "))
+      == ["error: #DELIM can't be \"{char}\", since magnitudes are written with it"]
+  }
+}
+
 test "comments declare nothing" {
   var header = Header()
   comment = each("", "NAME,DATE,MAG", " DELIM=;", "zero point=21.3", "=====")
