@@ -4,6 +4,12 @@ import ./helpers { good_row, header_text }
 
 fn with_tool(scene: fn()) { scenarios.run(main, autostart: false, scene) }
 
+// Checks a report with a row of SS CYG for each item of `stars`: its CNAME, CMAG, KNAME and KMAG.
+fn run_with_stars(stars: [Str]) -> CommandResult {
+  rows = stars.map(fields => good_row.replace("105,10.593,110,11.090", fields))
+  run_command("", input: header_text() + rows.join("\n"))
+}
+
 test "problems are listed by line, from a file or standard input" with scenarios {
   report = "# fine\n\n# \u{7}\n{header_text()}{good_row}"
   stdout = """
@@ -103,6 +109,27 @@ test "a delimiter that would take a limit apart is refused" with scenarios {
   with_tool(() => {
     expect run_command(each("", "--rows"), input: "{header_text(declared)}{row}\n")
       == CommandResult { exit_code: 1, stdout }
+  })
+}
+
+test "a near miss of ENSEMBLE is an error, but a misspelling is a star's name" with scenarios {
+  stars = [
+    "ENSEMBLE 5,10.593,110,11.090",
+    "my_ensemble,na,110,11.090",
+    `"ENSEMBLE",na,110,11.090`,
+    " ensemble ,na,110,11.090",
+    "ENSAMBLE,10.593,110,11.090",
+  ]
+  stdout = """
+    line 6: error: CNAME must be the word ENSEMBLE alone, not "ENSEMBLE 5"
+    line 7: error: CNAME must be the word ENSEMBLE alone, not "my_ensemble"
+    line 8: error: CNAME must be the word ENSEMBLE alone, not ""ENSEMBLE""
+    5 rows: 5 measurements, 0 fainter-than limits
+    Failed: 3 errors, 0 warnings
+
+    """
+  with_tool(() => {
+    expect run_with_stars(stars) == CommandResult { exit_code: 1, stdout }
   })
 }
 
