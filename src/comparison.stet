@@ -13,6 +13,11 @@ pub fn method_of(row: Row) -> Method {
 pub fn problems(row: Row) -> List<Problem> {
   claim has_error(result) == not follows_its_method(row)
 
+  // No way of writing ENSEMBLE gets a row around the ensemble rules.
+  claim if mentions_ensemble(row.fields[7].trim()) and not has_error(result) {
+    keeps_ensemble_rules(row)
+  }
+
   match method_of(row) {
     :ensemble => ensemble_problems(row)
     :single_star => single_star_problems(row)
@@ -82,15 +87,22 @@ fn star_magnitude_problems(row: Row, field: Field) -> List<Problem> {
 pub spec fn follows_its_method(row: Row) -> Bool {
   comparison_name = row.fields[7].trim()
   comparison_magnitude = row.fields[8].trim()
-  check_name = row.fields[9].trim()
   check_magnitude = row.fields[10].trim()
   if comparison_name.equals_no_case_ascii("ENSEMBLE") {
-    is_left_out(comparison_magnitude) and is_valid_name(check_name) and is_number(check_magnitude)
+    keeps_ensemble_rules(row)
   } else {
     is_valid_name(comparison_name)
       and (is_left_out(comparison_magnitude) or is_number(comparison_magnitude))
       and (is_left_out(check_magnitude) or is_number(check_magnitude))
   }
 }
+
+spec fn keeps_ensemble_rules(row: Row) -> Bool {
+  is_left_out(row.fields[8].trim())
+    and is_valid_name(row.fields[9].trim())
+    and is_number(row.fields[10].trim())
+}
+
+spec fn mentions_ensemble(text: Str) -> Bool { text.lower_ascii().contains("ensemble") }
 
 spec fn is_number(text: Str) -> Bool { not is_left_out(text) and number.parse(text) is not none }

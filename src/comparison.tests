@@ -81,6 +81,13 @@ test "a name may have marks around it, or a placeholder inside it" {
   expect judged("ENSEMBLE,na,{name},11.090").is_empty()
 }
 
+test "ENSEMBLE with anything around it never passes for a comparison star" {
+  word = each("ENSEMBLE", "ensemble", "eNsEmBlE")
+  extra = each("5", "s", " of 5 ", "_", "é")
+  name = each(word + extra, extra + word, extra + word + extra, word + word)
+  expect judged("{name},{each("10.593", "na")},110,11.090") == [:error]
+}
+
 test "the rest of a single-star row's doubts are warnings" {
   stars = each("105,na,110,11.090", "105,10.593,na,na", "105,10.593,110,na", "105,10.5,105,10.5")
   expect judged(stars) == [:warning]
