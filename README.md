@@ -27,7 +27,7 @@ GROUP, CHART and NOTES. CNAME and CMAG are the comparison star's, and KNAME and 
 | Rows | There are none; a row doesn't have 15 fields when split on #DELIM, which is `comma`, `tab` or a visible character other than `#`, `<`, `.`, `+`, `-` or a digit | A field is too long; an optional one is empty instead of `na`; a NAME such as `#N/A` has made the row a comment |
 | MAG | It isn't a number, or `<` and a number | It has no decimal point, or is outside -5 to 25 |
 | Ensemble row (CNAME is ENSEMBLE) | It has a CMAG; KNAME names no star; KMAG isn't a number | MTYPE is DIF |
-| Single-star row | CNAME names no star; CMAG or KMAG isn't a number or `na` | CMAG, KNAME or KMAG is missing; KNAME equals CNAME |
+| Single-star row | CNAME names no star, or contains ENSEMBLE, as `ENSEMBLE 5` does; CMAG or KMAG isn't a number or `na` | CMAG, KNAME or KMAG is missing; KNAME equals CNAME |
 | DATE | It doesn't fit #DATE, which is JD, HJD or EXCEL | It's in the future or before 1900, or has no fraction of a day |
 | Other fields | NAME or FILT is missing; TRANS isn't YES or NO; MTYPE isn't STD, DIF or ABS; MERR or AMASS isn't a number or `na`; MERR is negative | An unknown filter, or O without NOTES; ABS; MERR is 0 or above 1; AMASS is outside 1 to 40; CHART is missing |
 | Any line | ASCII control characters other than tab, as in UTF-16 | It's blank, or isn't ASCII |
@@ -35,6 +35,8 @@ GROUP, CHART and NOTES. CNAME and CMAG are the comparison star's, and KNAME and 
 ## What's left out
 This isn't AAVSO's own validator, and a report that passes may still be refused.
 - Nothing is looked up, so star names, AUIDs, observer codes and charts needn't exist.
+- A misspelling of ENSEMBLE, such as `ENSAMBLE`, is taken as one star's name, so its row escapes the
+  ensemble rules.
 - The photometry isn't recomputed, and a check star isn't compared with its catalog magnitude.
 - Rows aren't compared with each other, for duplicates or for what a GROUP holds.
 - Structure inside NOTES isn't read, and the lengths of DATE, NOTES and header values aren't checked.
@@ -51,7 +53,8 @@ Proved, for every input, unless the program is stopped, runs out of memory or ca
   for `--rows` as a limit, digit for digit, and never as a measurement, even if the row has errors.
 - **Methods.** A row is judged, and worded for `--rows`, by the method that its own CNAME gives.
   Its errors and warnings don't depend on the rows above it, except that the first row is also told
-  what the header lacks.
+  what the header lacks. A row whose CNAME contains ENSEMBLE, in any case, passes only if it keeps
+  the ensemble rules.
 - **Line numbers.** Every problem that's found in a line is printed, with that line's number.
 - **The verdict.** A report passes only if its header is whole and valid, it has a row, every row's
   magnitude was read, and no line got an error. It only fails for an error, and never for a warning.

@@ -50,7 +50,9 @@ fn ensemble_problems(row: Row) -> List<Problem> {
 fn single_star_problems(row: Row) -> List<Problem> {
   var found = List<Problem>()
   name = row.get(:comparison_name)
-  if not is_name(name) {
+  if name.lower_ascii().contains("ensemble") {
+    found.push(error("CNAME must be the word ENSEMBLE alone, not {quoted(name)}"))
+  } else if not is_name(name) {
     found.push(error("CNAME must name the comparison star or say ENSEMBLE, not {quoted(name)}"))
   } else if is_absent(row.get(:comparison_magnitude)) {
     found.push(warning("CMAG gives no magnitude for comparison star {quoted(name)}"))
@@ -92,6 +94,7 @@ pub spec fn follows_its_method(row: Row) -> Bool {
     keeps_ensemble_rules(row)
   } else {
     is_valid_name(comparison_name)
+      and not mentions_ensemble(comparison_name)
       and (is_left_out(comparison_magnitude) or is_number(comparison_magnitude))
       and (is_left_out(check_magnitude) or is_number(check_magnitude))
   }

@@ -88,6 +88,12 @@ test "ENSEMBLE with anything around it never passes for a comparison star" {
   expect judged("{name},{each("10.593", "na")},110,11.090") == [:error]
 }
 
+test "a near miss of ENSEMBLE is otherwise judged like any CNAME that names no star" {
+  rest = "{each("10.593", "na", "x")},{each("110", "na")},{each("11.090", "na", "x")}"
+  magnitude_type = each("STD", "DIF")
+  expect judged("ENSEMBLE 5,{rest}", magnitude_type) == judged("na,{rest}", magnitude_type)
+}
+
 test "the rest of a single-star row's doubts are warnings" {
   stars = each("105,na,110,11.090", "105,10.593,na,na", "105,10.593,110,na", "105,10.5,105,10.5")
   expect judged(stars) == [:warning]
