@@ -133,6 +133,40 @@ test "a near miss of ENSEMBLE is an error, but a misspelling is a star's name" w
   })
 }
 
+test "the variable can't be its own comparison star, or its ensemble's check star" with scenarios {
+  stars = [
+    "SS CYG,10.593,110,11.090",
+    "ENSEMBLE,na,ss cyg,11.090",
+    "SS CYG B,10.593,110,11.090",
+    "Ss Cyg,na,110,11.090",
+  ]
+  stdout = """
+    line 6: error: CNAME "SS CYG" is the variable star itself
+    line 7: error: KNAME "ss cyg" is the variable star itself
+    line 9: error: CNAME "Ss Cyg" is the variable star itself
+    4 rows: 4 measurements, 0 fainter-than limits
+    Failed: 3 errors, 0 warnings
+
+    """
+  with_tool(() => {
+    expect run_with_stars(stars) == CommandResult { exit_code: 1, stdout }
+  })
+}
+
+test "the variable as a single-star row's check star is a warning" with scenarios {
+  row = good_row.replace(",110,", ",SS CYG,")
+  report = "{header_text()}{row}\nU GEM{row.trim_prefix("SS CYG")}\n"
+  stdout = """
+    line 6: warning: KNAME "SS CYG" is the variable star itself
+    2 rows: 2 measurements, 0 fainter-than limits
+    Passed: 0 errors, 1 warning
+
+    """
+  with_tool(() => {
+    expect run_command("", input: report) == CommandResult { stdout }
+  })
+}
+
 test "a #DATE line governs the rows below it" with scenarios {
   excel_row = good_row.replace("2450702.1234", "9/10/1997 2:57:42 PM")
   report = "{header_text()}{good_row}\n#DATE=EXCEL\n{excel_row}\n#DATE=JD\n{excel_row}\n"
