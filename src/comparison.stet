@@ -1,4 +1,5 @@
 // The stars that a magnitude was derived from and confirmed by: CNAME, CMAG, KNAME and KMAG.
+import unicode
 import ./names { is_name, is_valid_name }
 import ./number
 import ./problem { Problem, error, has_error, quoted, warning }
@@ -16,6 +17,15 @@ pub fn problems(row: Row) -> List<Problem> {
   // No way of writing ENSEMBLE gets a row around the ensemble rules.
   claim if mentions_ensemble(row.fields[7].trim()) and not has_error(result) {
     keeps_ensemble_rules(row)
+  }
+
+  // A row never passes with the variable as its comparison star, or as its ensemble's check star.
+  spec is_ensemble = row.fields[7].trim().equals_no_case_ascii("ENSEMBLE")
+  claim if not has_error(result) {
+    not unicode.equals_no_case(
+      row.fields[if is_ensemble { 9 } else { 7 }].trim(),
+      row.fields[0].trim(),
+    )
   }
 
   match method_of(row) {

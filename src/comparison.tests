@@ -2,8 +2,8 @@ import ./helpers { severities }
 import ./problem { Severity }
 
 // `stars` is CNAME, CMAG, KNAME and KMAG.
-fn judged(stars: Str, magnitude_type: Str = "STD") -> List<Severity> {
-  line = "SS CYG,2450702.1234,11.235,0.003,V,NO,{magnitude_type},{stars},1.561,na,X16382L,na"
+fn judged(stars: Str, magnitude_type: Str = "STD", variable: Str = "SS CYG") -> List<Severity> {
+  line = "{variable},2450702.1234,11.235,0.003,V,NO,{magnitude_type},{stars},1.561,na,X16382L,na"
   severities(problems(Row.split(line, ',')))
 }
 
@@ -92,6 +92,25 @@ test "a near miss of ENSEMBLE is otherwise judged like any CNAME that names no s
   rest = "{each("10.593", "na", "x")},{each("110", "na")},{each("11.090", "na", "x")}"
   magnitude_type = each("STD", "DIF")
   expect judged("ENSEMBLE 5,{rest}", magnitude_type) == judged("na,{rest}", magnitude_type)
+}
+
+test "the variable counts as no star in each role, and any other star as one" {
+  spellings = [["SS CYG", " ss Cyg "], ["SS CYG B"], ["105"], ["α Ori", "Α ORI"], ["β Ori"]]
+  (first, second) = (each(0..spellings.size), each(0..spellings.size))
+  magnitude = each("11.090", "na")
+  for variable in spellings[first] {
+    for name in spellings[second] {
+      stand_in = if first == second { "na" } else { "107" }
+      for stars in [
+        "?,{magnitude},110,11.090",
+        "ENSEMBLE,na,?,{magnitude}",
+        "106,10.5,?,{magnitude}",
+      ] {
+        expect judged(stars.replace("?", name), variable: variable)
+          == judged(stars.replace("?", stand_in))
+      }
+    }
+  }
 }
 
 test "the rest of a single-star row's doubts are warnings" {
