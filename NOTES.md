@@ -16,8 +16,7 @@
   `0`, `-999` and a German spreadsheet's `#NV` pass as names.
 - Should a row whose NAME is `#N/A` or `#REF!` fail the report? The format makes it a comment, so
   it's a warning, and the observation is left out unless the observer acts on it.
-- Should it be a warning if CNAME or KNAME is the variable star itself, or if CMAG or KMAG is a
-  stand-in such as 99.999? They pass without one.
+- Should it be a warning if CMAG or KMAG is a stand-in such as 99.999? They pass without one.
 - Should the header that a spreadsheet pads, as in `#DATE=JD,,,,`, be accepted? It's an error.
 
 ## Rules that must always hold
@@ -31,6 +30,7 @@
 8. Under every delimiter that's accepted, a limit such as `<14.5` can be written, and is kept as a
    limit.
 9. A row whose CNAME contains ENSEMBLE passes only if it keeps the ensemble rules.
+10. A row never passes with the variable as its comparison star, or as its ensemble's check star.
 
 ## Other rules
 - Keywords, filter codes and `na` may be in any case, and spaces around a field or value are ignored.
@@ -47,6 +47,8 @@
 - Nor is a spreadsheet's error a name. That's text with `Err:`, or with a # and a ! or ?.
 - A CNAME that has ENSEMBLE along with anything else names no star. The rest of its row is judged,
   and worded for `--rows`, as a single-star row.
+- A CNAME or KNAME that equals NAME names no star. The case of any letter, even a Greek one, is
+  ignored, and bytes that aren't UTF-8 all count as the same letter.
 - An empty field counts as `na`.
 - A number is a plain decimal, with no exponent. A space may follow a limit's `<`.
 - A Julian date has seven digits before the point, so a modified Julian date is an error.

@@ -20,6 +20,7 @@ can't be read or the command line is wrong. If its output can't be written, it e
 ## What it checks
 A row has 15 fields: NAME, DATE, MAG, MERR, FILT, TRANS, MTYPE, CNAME, CMAG, KNAME, KMAG, AMASS,
 GROUP, CHART and NOTES. CNAME and CMAG are the comparison star's, and KNAME and KMAG the check star's.
+A CNAME or KNAME that equals NAME, ignoring case, counts as naming no star.
 
 | Part | Errors | Warnings |
 |-|-|-|
@@ -37,6 +38,8 @@ This isn't AAVSO's own validator, and a report that passes may still be refused.
 - Nothing is looked up, so star names, AUIDs, observer codes and charts needn't exist.
 - A misspelling of ENSEMBLE, such as `ENSAMBLE`, is taken as one star's name, so its row escapes the
   ensemble rules.
+- The variable is only known by how NAME spells it. As a comparison or check star, `SS  CYG` or its
+  AUID passes for another star than `SS CYG`, and `u Her` is taken for `U Her`.
 - The photometry isn't recomputed, and a check star isn't compared with its catalog magnitude.
 - Rows aren't compared with each other, for duplicates or for what a GROUP holds.
 - Structure inside NOTES isn't read, and the lengths of DATE, NOTES and header values aren't checked.
@@ -55,6 +58,8 @@ Proved, for every input, unless the program is stopped, runs out of memory or ca
   Its errors and warnings don't depend on the rows above it, except that the first row is also told
   what the header lacks. A row whose CNAME contains ENSEMBLE, in any case, passes only if it keeps
   the ensemble rules.
+- **The variable.** A row never passes if its comparison star, or its ensemble's check star, has the
+  variable's NAME, in any case.
 - **Line numbers.** Every problem that's found in a line is printed, with that line's number.
 - **The verdict.** A report passes only if its header is whole and valid, it has a row, every row's
   magnitude was read, and no line got an error. It only fails for an error, and never for a warning.

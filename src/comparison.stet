@@ -44,6 +44,8 @@ fn ensemble_problems(row: Row) -> List<Problem> {
   check_name = row.get(:check_name)
   if not is_name(check_name) {
     found.push(error("KNAME must name a check star in an ensemble row, not {quoted(check_name)}"))
+  } else if self_reference(row, :check_name) is some(message) {
+    found.push(error(message))
   }
 
   if is_absent(row.get(:check_magnitude)) {
@@ -64,6 +66,8 @@ fn single_star_problems(row: Row) -> List<Problem> {
     found.push(error("CNAME must be the word ENSEMBLE alone, not {quoted(name)}"))
   } else if not is_name(name) {
     found.push(error("CNAME must name the comparison star or say ENSEMBLE, not {quoted(name)}"))
+  } else if self_reference(row, :comparison_name) is some(message) {
+    found.push(error(message))
   } else if is_absent(row.get(:comparison_magnitude)) {
     found.push(warning("CMAG gives no magnitude for comparison star {quoted(name)}"))
   }
@@ -78,6 +82,8 @@ fn check_star_doubt(row: Row) -> Text? {
   name = row.get(:check_name)
   if not is_name(name) {
     "KNAME names no check star, so nothing confirms this magnitude"
+  } else if self_reference(row, :check_name) is some(message) {
+    message
   } else if name.equals_no_case_ascii(row.get(:comparison_name)) {
     "KNAME and CNAME are both {quoted(name)}, but the check star must be a separate star"
   } else if is_absent(row.get(:check_magnitude)) {
@@ -85,6 +91,13 @@ fn check_star_doubt(row: Row) -> Text? {
   } else {
     none
   }
+}
+
+// A star that's compared with itself measures nothing, and it can't confirm itself either.
+fn self_reference(row: Row, field: Field) -> Text? {
+  name = row.get(field)
+  if not unicode.equals_no_case(name, row.get(:star)) { return none }
+  "{field.heading} {quoted(name)} is the variable star itself"
 }
 
 // These magnitudes may be instrumental, with any zero point, so they have no likely range.
@@ -103,7 +116,7 @@ pub spec fn follows_its_method(row: Row) -> Bool {
   if comparison_name.equals_no_case_ascii("ENSEMBLE") {
     keeps_ensemble_rules(row)
   } else {
-    is_valid_name(comparison_name)
+    names_another_star(row, comparison_name)
       and not mentions_ensemble(comparison_name)
       and (is_left_out(comparison_magnitude) or is_number(comparison_magnitude))
       and (is_left_out(check_magnitude) or is_number(check_magnitude))
@@ -112,8 +125,12 @@ pub spec fn follows_its_method(row: Row) -> Bool {
 
 spec fn keeps_ensemble_rules(row: Row) -> Bool {
   is_left_out(row.fields[8].trim())
-    and is_valid_name(row.fields[9].trim())
+    and names_another_star(row, row.fields[9].trim())
     and is_number(row.fields[10].trim())
+}
+
+spec fn names_another_star(row: Row, text: Str) -> Bool {
+  is_valid_name(text) and not unicode.equals_no_case(text, row.fields[0].trim())
 }
 
 spec fn mentions_ensemble(text: Str) -> Bool { text.lower_ascii().contains("ensemble") }

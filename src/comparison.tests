@@ -1,4 +1,4 @@
-import ./helpers { severities }
+import ./helpers { described, severities }
 import ./problem { Severity }
 
 // `stars` is CNAME, CMAG, KNAME and KMAG.
@@ -111,6 +111,25 @@ test "the variable counts as no star in each role, and any other star as one" {
       }
     }
   }
+}
+
+test "one name for all three stars gets the messages that fit it best" {
+  (name, for_comparison, for_check) = each(
+    ("U GEM", `"U GEM" is the variable star itself`, `"U GEM" is the variable star itself`),
+    (
+      "ENSEMBLE 5",
+      `must be the word ENSEMBLE alone, not "ENSEMBLE 5"`,
+      `"ENSEMBLE 5" is the variable star itself`,
+    ),
+    (
+      "nan",
+      `must name the comparison star or say ENSEMBLE, not "nan"`,
+      "names no check star, so nothing confirms this magnitude",
+    ),
+  )
+  line = "{name},2450702.1234,11.235,0.003,V,NO,STD,{name},10.593,{name},11.090,na,na,X16382L,na"
+  expect described(problems(Row.split(line, ',')))
+    == ["error: CNAME {for_comparison}", "warning: KNAME {for_check}"]
 }
 
 test "the rest of a single-star row's doubts are warnings" {
