@@ -167,6 +167,28 @@ test "the variable as a single-star row's check star is a warning" with scenario
   })
 }
 
+test "a stand-in for a failed measurement in CMAG or KMAG is a warning" with scenarios {
+  stars = [
+    "ENSEMBLE,na,110,99.999",
+    "105,-99,111,11.090",
+    "106,-50.0,112,50.0",
+    "107,10.593,113,50.001",
+    "ENSEMBLE,99.999,114,11.090",
+  ]
+  stdout = """
+    line 6: warning: KMAG "99.999" looks like a stand-in for a failed measurement
+    line 7: warning: CMAG "-99" looks like a stand-in for a failed measurement
+    line 9: warning: KMAG "50.001" looks like a stand-in for a failed measurement
+    line 10: error: CMAG must be na in an ensemble row, not "99.999"
+    5 rows: 5 measurements, 0 fainter-than limits
+    Failed: 1 error, 3 warnings
+
+    """
+  with_tool(() => {
+    expect run_with_stars(stars) == CommandResult { exit_code: 1, stdout }
+  })
+}
+
 test "a #DATE line governs the rows below it" with scenarios {
   excel_row = good_row.replace("2450702.1234", "9/10/1997 2:57:42 PM")
   report = "{header_text()}{good_row}\n#DATE=EXCEL\n{excel_row}\n#DATE=JD\n{excel_row}\n"
