@@ -126,3 +126,12 @@ test "under every delimiter that's accepted, a limit can be written and is kept"
   limits = ["14.5", "+14.5", "-0.5", "01234.56789"]
   expect declarations.filter(declared => limits.any(digits => breaks_limit(declared, digits))) == []
 }
+
+test "no field that holds a number lets a failed measurement pass in silence" {
+  text = each("99.999", "-99", "-99.999", "999", "-9999")
+  field: Field =
+    each(:date, :magnitude, :uncertainty, :comparison_magnitude, :check_magnitude, :airmass)
+  single_star_row = row_with(field, text)
+  ensemble_row = single_star_row.replace(",105,", ",ENSEMBLE,").replace(",10.593,", ",na,")
+  expect not judged(header_text(), each(single_star_row, ensemble_row)).0.is_empty()
+}

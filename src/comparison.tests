@@ -141,6 +141,14 @@ test "the magnitudes of comparison and check stars are plain numbers" {
   expect judged(each("105,<10.5,110,11.0", "105,10.5,110,<11.0", "105,x,110,11.0")) == [:error]
 }
 
+test "a star's magnitude is doubted just when it's more than 50 from zero" (drawn: u32) {
+  thousandths = each(Int(drawn), 0, 49_999, 50_000, 50_001)
+  text = "{each("", "+", "-")}{thousandths / 1000}.{(thousandths % 1000).zero_pad(3)}"
+  stars = each("105,{text},110,11.090", "105,10.593,110,{text}", "ENSEMBLE,na,110,{text}")
+  expect judged(stars) == if thousandths > 50_000 { [:warning] } else { [] }
+  expect judged("ENSEMBLE,{text},110,11.090") == [:error]
+}
+
 test "a differential magnitude suits only a single comparison star" {
   expect judged("105,10.593,110,11.090", "DIF").is_empty()
   expect judged("ENSEMBLE,na,110,11.090", "DIF") == [:warning]
