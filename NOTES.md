@@ -16,7 +16,6 @@
   `0`, `-999` and a German spreadsheet's `#NV` pass as names.
 - Should a row whose NAME is `#N/A` or `#REF!` fail the report? The format makes it a comment, so
   it's a warning, and the observation is left out unless the observer acts on it.
-- Should it be a warning if CMAG or KMAG is a stand-in such as 99.999? They pass without one.
 - Should the header that a spreadsheet pads, as in `#DATE=JD,,,,`, be accepted? It's an error.
 
 ## Rules that must always hold

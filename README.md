@@ -27,8 +27,8 @@ A CNAME or KNAME that equals NAME, ignoring case, counts as naming no star.
 | Header | #TYPE, #OBSCODE, #SOFTWARE, #DELIM or #DATE is missing or invalid; #OBSTYPE isn't CCD, DSLR or PEP | An unknown parameter; a late or repeated one, except #OBSCODE and #DATE |
 | Rows | There are none; a row doesn't have 15 fields when split on #DELIM, which is `comma`, `tab` or a visible character other than `#`, `<`, `.`, `+`, `-` or a digit | A field is too long; an optional one is empty instead of `na`; a NAME such as `#N/A` has made the row a comment |
 | MAG | It isn't a number, or `<` and a number | It has no decimal point, or is outside -5 to 25 |
-| Ensemble row (CNAME is ENSEMBLE) | It has a CMAG; KNAME names no star; KMAG isn't a number | MTYPE is DIF |
-| Single-star row | CNAME names no star, or contains ENSEMBLE, as `ENSEMBLE 5` does; CMAG or KMAG isn't a number or `na` | CMAG, KNAME or KMAG is missing; KNAME equals CNAME |
+| Ensemble row (CNAME is ENSEMBLE) | It has a CMAG; KNAME names no star; KMAG isn't a number | MTYPE is DIF; KMAG is outside -50 to 50, like the 99.999 of a failed measurement |
+| Single-star row | CNAME names no star, or contains ENSEMBLE, as `ENSEMBLE 5` does; CMAG or KMAG isn't a number or `na` | CMAG, KNAME or KMAG is missing; KNAME equals CNAME; CMAG or KMAG is outside -50 to 50 |
 | DATE | It doesn't fit #DATE, which is JD, HJD or EXCEL | It's in the future or before 1900, or has no fraction of a day |
 | Other fields | NAME or FILT is missing; TRANS isn't YES or NO; MTYPE isn't STD, DIF or ABS; MERR or AMASS isn't a number or `na`; MERR is negative | An unknown filter, or O without NOTES; ABS; MERR is 0 or above 1; AMASS is outside 1 to 40; CHART is missing |
 | Any line | ASCII control characters other than tab, as in UTF-16 | It's blank, or isn't ASCII |

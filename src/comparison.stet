@@ -7,6 +7,10 @@ import ./row { Field, Row, is_absent, is_left_out }
 
 pub type Method = ensemble | single_star
 
+// CMAG and KMAG may be instrumental, so their range is wider than MAG's. Further from zero than
+// this is what a program writes when it can't measure a star, such as 99.999 or -99.
+const max_likely_magnitude = 50.0
+
 pub fn method_of(row: Row) -> Method {
   if row.get(:comparison_name).equals_no_case_ascii("ENSEMBLE") { :ensemble } else { :single_star }
 }
@@ -100,11 +104,13 @@ fn self_reference(row: Row, field: Field) -> Text? {
   "{field.heading} {quoted(name)} is the variable star itself"
 }
 
-// These magnitudes may be instrumental, with any zero point, so they have no likely range.
 fn star_magnitude_problems(row: Row, field: Field) -> List<Problem> {
   text = row.get(field)
-  if is_absent(text) or number.parse(text) is not none { return [] }
-  [error("{field.heading} must be a number, not {quoted(text)}")]
+  if is_absent(text) { return [] }
+  value =
+    number.parse(text) else return [error("{field.heading} must be a number, not {quoted(text)}")]
+  if value.abs() <= max_likely_magnitude { return [] }
+  [warning("{field.heading} {quoted(text)} looks like a stand-in for a failed measurement")]
 }
 
 // The rules again, for the claims. These are kept apart from the code above on purpose, and find
