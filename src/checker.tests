@@ -60,6 +60,10 @@ test "a row that a spreadsheet's error turned into a comment is pointed out" {
   name = each("#N/A", "#REF!")
   doubt = "the line looks like a row whose NAME is \"{name}\", but its # makes it a comment"
   expect judged(header_and_rows(1), row_with(:star, name)) == (["warning: {doubt}"], true)
+
+  // It's also pointed out if no row has been read yet, even when none ever is.
+  expect judged(header_text(), row_with(:star, name))
+    == (["warning: {doubt}", "error: the report has no rows"], false)
 }
 
 test "a row that names no star is never passed over in silence" (choices: List<u8>) {

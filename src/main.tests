@@ -189,6 +189,19 @@ test "a stand-in for a failed measurement in CMAG or KMAG is a warning" with sce
   })
 }
 
+test "a first row that has become a comment is pointed out" with scenarios {
+  report = "{header_text()}{good_row.replace("SS CYG", "#N/A")}\n{good_row}\n"
+  stdout = """
+    line 6: warning: the line looks like a row whose NAME is "#N/A", but its # makes it a comment
+    1 row: 1 measurement, 0 fainter-than limits
+    Passed: 0 errors, 1 warning
+
+    """
+  with_tool(() => {
+    expect run_command("", input: report) == CommandResult { stdout }
+  })
+}
+
 test "a #DATE line governs the rows below it" with scenarios {
   excel_row = good_row.replace("2450702.1234", "9/10/1997 2:57:42 PM")
   report = "{header_text()}{good_row}\n#DATE=EXCEL\n{excel_row}\n#DATE=JD\n{excel_row}\n"
