@@ -1,4 +1,5 @@
 // The character that separates a row's fields.
+import ./problem { quoted }
 
 // Reads the value of #DELIM.
 pub fn parse(value: Str) -> Ascii? {
@@ -27,5 +28,5 @@ pub fn is_used_in_magnitudes(value: Str) -> Bool {
 }
 
 pub fn describe(separator: Ascii) -> Text {
-  if separator == '\t' { "tabs" } else { "\"{Char(separator)}\"" }
+  if separator == '\t' { "tabs" } else { quoted("{Char(separator)}") }
 }

@@ -3,12 +3,24 @@ import printf
 
 // An error fails the report. A warning is a doubt for the observer to settle.
 pub type Severity = error | warning
-pub data Problem { severity: Severity, message: Text }
+
+pub type Problem { pub readonly severity: Severity, pub readonly message: Text }
+  // No message can control the terminal. So text from the report has to go through `quoted`.
+  claim is_printable(@message)
 
 const max_quoted_chars = 40
 
-pub fn error(take message: Text) -> Problem { Problem { severity: :error, message } }
-pub fn warning(take message: Text) -> Problem { Problem { severity: :warning, message } }
+pub fn error(take message: Text) -> Problem {
+  proved require is_printable(message)
+
+  Problem { severity: :error, message }
+}
+
+pub fn warning(take message: Text) -> Problem {
+  proved require is_printable(message)
+
+  Problem { severity: :warning, message }
+}
 
 pub fn Problem.describe(self) -> Text { "{@severity.name}: {@message}" }
 
@@ -16,8 +28,15 @@ pub spec fn has_error(problems: [Problem]) -> Bool {
   problems.any(found => found.severity is :error)
 }
 
+// It has no ASCII control character, such as an escape, a tab or a line break.
+pub spec fn is_printable(text: Str) -> Bool {
+  every byte in text.bytes { byte >= ' ' and byte != 127 }
+}
+
 // Shows text from the report in a message, without letting it flood or control the terminal.
 pub fn quoted(text: Str) -> Text {
+  claim is_printable(result)
+
   start = text.first_chars(max_quoted_chars)
   ellipsis = if start.size < text.size { "..." } else { "" }
   "\"{printf.replace_control_chars(start)}{ellipsis}\""
