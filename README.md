@@ -61,6 +61,8 @@ Proved, for every input, unless the program is stopped, runs out of memory or ca
 - **The variable.** A row never passes if its comparison star, or its ensemble's check star, has the
   variable's NAME, in any case.
 - **Line numbers.** Every problem that's found in a line is printed, with that line's number.
+- **The terminal.** No problem's message holds an ASCII control character, such as an escape,
+  whatever the report says.
 - **The verdict.** A report passes only if its header is whole and valid, it has a row, every row's
   magnitude was read, and no line got an error. It only fails for an error, and never for a warning.
   The last line begins with "Passed" just for a pass. The exit code is then 0, or 1 for a failure,
@@ -76,7 +78,8 @@ Where the proofs stop, these are only tested:
 - Which doubts get a warning, including a row that has become a comment.
 - How a problem is worded, including its "error" or "warning" label.
 - Printing the summary's counts and the problems at the end of a report.
-- That a report's text can't control the terminal.
+- That a report's text can't control the terminal through `--rows`, or by a control or a direction
+  mark outside ASCII, and that a message cuts long text short.
 
 The tests also compare generated reports with a simple model, damage reports at random, and run
 200,000 rows through the built program. No rule relies on a check at run time.

@@ -139,3 +139,42 @@ test "no field that holds a number lets a failed measurement pass in silence" {
   ensemble_row = single_star_row.replace(",105,", ",ENSEMBLE,").replace(",10.593,", ",na,")
   expect not judged(header_text(), each(single_star_row, ensemble_row)).0.is_empty()
 }
+
+// With text added to one field, these reach every message that shows a row's text.
+const doubtful_rows = """
+  A,2450702.1,11.2,0.1,V,NO,STD,B,na,C,na,1.5,na,X1,na
+  A,2450702,11,-0.1,V,NO,STD,A,99,A,99,0.5,na,X1,na
+  A,9450702.1,99.9,2,V,NO,STD,B,10.5,B,10.5,1.5,na,X1,na
+  A,1450702.1,<14.5,na,V,NO,STD,na,na,na,na,na,na,X1,na
+  A,2450702.1,11.2,0.1,V,NO,STD,ENSEMBLE,10.5,A,11.0,1.5,na,X1,na
+  A,2450702.1,11.2,0.1,V,NO,STD,ENSEMBLE,na,na,11.0,1.5,na,X1,na
+  #REF!,2450702.1,11.2,0.1,V,NO,STD,B,10.5,C,11.0,1.5,na,X1,na
+  """
+
+// Those rows and each kind of header line, with `text` added in every place.
+fn lines_with(text: Str) -> List<Text> {
+  var lines: List<Text> = ["#{text}=1"]
+  for key in "TYPE OBSCODE SOFTWARE DELIM DATE OBSTYPE".words() { lines.push("#{key}={text}") }
+  for row in doubtful_rows.lines() {
+    fields = row.split(',').list()
+    for chosen in fields {
+      // Fields that are equal stay equal, since some messages are about that.
+      for changed in ["{text}{chosen}", "{chosen}{text}"] {
+        lines.push(fields.map(field => if field == chosen { changed[..] } else { field }).join(","))
+      }
+    }
+  }
+
+  lines
+}
+
+test "no message lets the report's text control or flood the terminal" {
+  // The claim on Problem only knows ASCII's controls, and not the last two of these.
+  controls = ["\u{1b}[2J", "\u{1b}", "\r", "\u{7f}", "\u{9b}", "\u{202e}"]
+  for text in controls.map(control => "{control}") + ["0".repeat(41), "x".repeat(41)] {
+    for line in lines_with(text) {
+      (messages, _) = judged(header_text(), line)
+      expect messages.filter(message => message.contains(text)) == []
+    }
+  }
+}

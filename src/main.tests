@@ -278,6 +278,24 @@ test "--rows doesn't let a star's name control the terminal" with scenarios {
   })
 }
 
+test "a warning doesn't let a name control the terminal" with scenarios {
+  row = good_row.replace("105,10.593", "105\u{1b}[2J,na")
+  lost_row = good_row.replace("SS CYG", "#REF!\u{1b}[2J")
+  stdout = """
+    line 6: error: the line has a control character
+    line 6: warning: CMAG gives no magnitude for comparison star "105\u{fffd}[2J"
+    line 7: error: the line has a control character
+    line 7: warning: the line looks like a row whose NAME is "#REF!\u{fffd}[2J", but its # makes it a comment
+    1 row: 1 measurement, 0 fainter-than limits
+    Failed: 2 errors, 2 warnings
+
+    """
+  with_tool(() => {
+    expect run_command("", input: "{header_text()}{row}\n{lost_row}\n")
+      == CommandResult { exit_code: 1, stdout }
+  })
+}
+
 test "a wrong command line gets no verdict" with scenarios {
   arguments = each("--row", "a.txt b.txt")
   with_tool(() => {
