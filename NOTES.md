@@ -1,23 +1,5 @@
 # Notes
 
-## Open questions
-- The format's details were written from memory, without AAVSO's document at hand. Are the filter
-  codes and field lengths current? In case they aren't, breaking either is only a warning.
-- Does an ensemble's check star need a magnitude as well as a name? We say yes, since it confirms
-  nothing without one.
-- Does a single-star row need CMAG or a check star? The spec only asks it to identify its
-  comparison star, so lacking either is a warning.
-- May the check star have the comparison star's name? They must be separate stars, but two stars on
-  a chart can share a label, so it's a warning.
-- May CMAG or KMAG be a fainter-than limit? We say no: the spec's limits are the row's own
-  magnitude, and a star that wasn't seen can't be compared with.
-- May the delimiter be `|`? We accept it, though AAVSO may now reserve it for use inside NOTES.
-- Which other words stand for no star? Only the placeholders listed below are refused, so `TBD`,
-  `0`, `-999` and a German spreadsheet's `#NV` pass as names.
-- Should a row whose NAME is `#N/A` or `#REF!` fail the report? The format makes it a comment, so
-  it's a warning, and the observation is left out unless the observer acts on it.
-- Should the header that a spreadsheet pads, as in `#DATE=JD,,,,`, be accepted? It's an error.
-
 ## Rules that must always hold
 1. My rows are split on the delimiter that I declared, and never on a guessed one.
 2. A magnitude such as `<14.5` is accepted, and stays a limit. It never becomes a measurement.
@@ -37,7 +19,8 @@
 - A parameter's name comes right after a # in the first column. `# DELIM=;` is a comment.
 - #DELIM and #DATE govern the rows below them, even when they're late or repeated.
 - A delimiter can't be a space or #, or a character that magnitudes are written with: `<`, `.`, `+`,
-  `-` or a digit. A tab has to be declared by the word `tab`.
+  `-` or a digit. A tab has to be declared by the word `tab`. `|` is accepted.
+- A header that a spreadsheet has padded, as in `#DATE=JD,,,,`, is an error.
 - Without a valid #DELIM, each row is an error. Without a valid #DATE, dates go unchecked, and the
   report fails for its header.
 - A name, in NAME, FILT, CNAME, KNAME or CHART, is missing if it has no ASCII letter or digit, or is
@@ -48,6 +31,11 @@
   and worded for `--rows`, as a single-star row.
 - A CNAME or KNAME that equals NAME names no star. The case of any letter, even a Greek one, is
   ignored, and bytes that aren't UTF-8 all count as the same letter.
+- An ensemble's check star needs a magnitude as well as a name, since it confirms nothing without
+  one.
+- A single-star row only has to identify its comparison star, so lacking CMAG or a check star is a
+  warning. So is a KNAME that equals CNAME, since two stars on a chart can share a label.
+- CMAG and KMAG can't be fainter-than limits, since a star that wasn't seen can't be compared with.
 - An empty field counts as `na`.
 - A number is a plain decimal, with no exponent. A space may follow a limit's `<`.
 - A Julian date has seven digits before the point, so a modified Julian date is an error.

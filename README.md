@@ -35,7 +35,14 @@ A CNAME or KNAME that equals NAME, ignoring case, counts as naming no star.
 
 ## What's left out
 This isn't AAVSO's own validator, and a report that passes may still be refused.
+- The format's details were written from memory, without AAVSO's document. The filter codes and
+  field lengths may be out of date, so breaking either is only a warning. `|` is accepted as a
+  delimiter, though AAVSO may reserve it for use inside NOTES.
 - Nothing is looked up, so star names, AUIDs, observer codes and charts needn't exist.
+- Only the placeholders that NOTES.md lists are refused, so `TBD`, `0`, `-999` and a German
+  spreadsheet's `#NV` pass as names.
+- A row whose NAME is `#N/A` or `#REF!` is a comment, as the format says. It gets a warning and
+  doesn't fail the report, so that observation is left out unless you mend it.
 - A misspelling of ENSEMBLE, such as `ENSAMBLE`, is taken as one star's name, so its row escapes the
   ensemble rules.
 - The variable is only known by how NAME spells it. As a comparison or check star, `SS  CYG` or its
