@@ -12,6 +12,11 @@
    limit.
 9. A row whose CNAME contains ENSEMBLE passes only if it keeps the ensemble rules.
 10. A row never passes with the variable as its comparison star, or as its ensemble's check star.
+11. `--compare` never changes whether my report passes, or hides or alters a problem that's listed
+    without it.
+12. Fewer than half of a series' rows are ever called outliers.
+13. A row's check value is only compared with those of its own method, comparison star and check
+    star.
 
 ## Other rules
 - Keywords, filter codes and `na` may be in any case, and spaces around a field or value are ignored.
@@ -47,3 +52,12 @@
 - The summary counts a row as unreadable if it can't be split or its MAG is invalid. `--rows` shows
   only the problems of such a row. Any other row is a measurement or a limit, even if it has errors.
 - Lines end with LF or CR LF, and a UTF-8 byte-order mark at the start of the input is ignored.
+- For `--compare`, times and MAGs are equal only if they're the same number to the last digit. Zeros
+  at either end, a `+` and the sign of zero make no difference.
+- For `--compare`, names match byte for byte apart from the case of ASCII letters. So `α Ori` isn't
+  `Α Ori`, and names that differ in bytes which aren't UTF-8 are kept apart.
+- A CMAG or KMAG is a stand-in, and KNAME names no star or equals CNAME, just when the row's own
+  warning says so. So 50.0004 gives no check value, though it rounds to 50.000.
+- A repeat is left out of every series, even if its comparison or check star isn't that of the row
+  that it repeats.
+- What the header lacks is an error on the first row's line, so `--compare` leaves that row out.
