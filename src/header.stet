@@ -15,6 +15,7 @@ table Parameter | key: Str   | is_required: Bool | may_change: Bool {
 
 // What the lines so far have declared. A value that's missing or was refused is none.
 pub type Header {
+  pub readonly observer: Text? = none,
   pub readonly delimiter: Ascii? = none,
   pub readonly date_format: DateFormat? = none,
   given: Set<Parameter> = Set(),
@@ -69,7 +70,10 @@ fn unknown_key_problems(key: Str) -> List<Problem> {
 fn Header.declare(edit self, parameter: Parameter, value: Str) -> List<Problem> {
   (is_valid, expected) = match parameter {
     :file_type => (value.equals_no_case_ascii("EXTENDED"), "EXTENDED")
-    :observer => (is_observer_code(value), "an observer code of letters and digits")
+    :observer => {
+      @observer = if is_observer_code(value) { value } else { none }
+      (@observer is not none, "an observer code of letters and digits")
+    }
     :software => (not value.is_empty(), "the software's name and version")
     :detector => (value.upper_ascii() is "CCD" | "DSLR" | "PEP", "CCD, DSLR or PEP")
     :delimiter => {

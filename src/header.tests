@@ -83,3 +83,13 @@ test "a parameter that can't change is a warning if it's late or repeated" {
   expect repeated.read_line(line, is_among_rows: false).is_empty()
   expect described(repeated.read_line(line, is_among_rows: false)) == [doubt]
 }
+
+test "the latest observer code holds, and a refused one leaves none" {
+  var header = Header()
+  expect header.observer is none
+  _ = header.read_line("OBSCODE=TST01", is_among_rows: false)
+  _ = header.read_line("obscode = tst02 ", is_among_rows: true)
+  expect header.observer == "tst02"
+  _ = header.read_line(each("OBSCODE=", "OBSCODE=A B"), is_among_rows: true)
+  expect header.observer is none
+}
