@@ -40,6 +40,14 @@ pub fn parse(text: Str, format: DateFormat) -> F64? {
   }
 }
 
+// Spells a valid date in one way, so that two in the same format are equal just for the same time.
+pub fn canonical(text: Str, format: DateFormat) -> Text? {
+  match format {
+    :jd | :hjd => number.canonical(text)
+    :excel => "{(try parse_excel(text)).seconds()}"
+  }
+}
+
 fn julian_date(moment: Moment) -> F64 { start_of_1970 + F64(moment.seconds()) / 86_400.0 }
 
 // A full Julian date has seven digits before the point, which a modified or reduced one doesn't.

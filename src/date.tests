@@ -99,3 +99,14 @@ test "minutes and seconds have two digits each" {
   expect (parse("1/1/1999 1:{minutes}{seconds}{each("", " PM")}", :excel) is not none)
     == (minutes == "05" and seconds is "" | ":07")
 }
+
+test "a time is the same however it's written, and differs by its last digit" {
+  (format, text, same, other) = each(
+    (DateFormat.jd, "2460702.12", "+02460702.1200", "2460702.1200000000001"),
+    (DateFormat.hjd, "2460700", "2460700.0", "2460700.01"),
+    (DateFormat.excel, "1/26/2025 2:52 PM", "01/26/2025 14:52:00", "1/26/2025 2:52:01 PM"),
+    (DateFormat.excel, "1/26/2025 12:00 AM", "1/26/2025 0:00", "1/26/2025 12:00"),
+  )
+  expect canonical(text, format) == canonical(same, format)
+  expect canonical(text, format) != canonical(other, format)
+}

@@ -50,6 +50,12 @@ pub fn problems(text: Str) -> List<Problem> {
   found
 }
 
+// Spells a valid MAG in one way, so that 11.2 equals 11.20, but a limit never equals a measurement.
+pub fn canonical(text: Str) -> Magnitude {
+  digits = number.canonical(digits_of(text))
+  if text.starts_with("<") { :fainter_than(digits) } else { :measured(digits) }
+}
+
 fn digits_of(text: Str) -> Str {
   if text.strip_prefix("<") is some(rest) { rest.trim() } else { text }
 }

@@ -19,3 +19,9 @@ test "anything else is an error" {
   expect parse(text) is none
   expect severities(problems(text)) == [:error]
 }
+
+test "a MAG is the same however it's written, but a limit isn't a measurement" {
+  expect canonical("14.5") == canonical(each("14.50", "+014.5"))
+  expect canonical("<14.5") == canonical(each("<14.50", "< 14.5"))
+  expect canonical("14.5") != canonical(each("<14.5", "-14.5", "14.501"))
+}

@@ -5,6 +5,19 @@ pub fn parse(text: Str) -> F64? {
   if text.has('e') or text.has('E') { none } else { text.to_float() }
 }
 
+// Spells a number that `parse` accepts in one way, so that equal numbers have equal texts. An F64
+// won't do for that, since it loses a Julian date's tenth decimal.
+pub fn canonical(text: Str) -> Text {
+  (whole, fraction) = digits_around_point(text)
+  digits = "{whole.trim_start_chars("0")}.{fraction.trim_end_chars("0")}"
+  if text.starts_with("-") and digits != "." { "-{digits}" } else { digits }
+}
+
+fn digits_around_point(text: Str) -> (Str, Str) {
+  (whole, fraction) = text.trim_prefix("+").trim_prefix("-").cut('.')
+  (whole, fraction else "")
+}
+
 expect parse("11.25") == 11.25 and parse("-.5") == -0.5 and parse("+9") == 9.0
 
 test "other spellings aren't numbers" {

@@ -25,3 +25,18 @@ test "a number may have any count of digits, if an F64 can hold it" {
   expect parse("{"0".repeat(400)}14.5{"0".repeat(400)}") == 14.5
   expect parse("9".repeat(400)) is none
 }
+
+test "short numbers have the same canonical text exactly when they're equal" {
+  symbols = ["0", "1", ".", "+", "-"]
+  var texts: List<Text> = [""], numbers = List<Text>()
+  for _ in 0..4 {
+    texts = texts.flat_map(text => symbols.map(symbol => "{text}{symbol}"))
+    numbers += texts.filter(text => is_decimal(text))
+  }
+
+  for a in numbers {
+    expect numbers.filter(b => (canonical(a) == canonical(b)) != (parse(a) == parse(b))) == []
+  }
+}
+
+expect canonical("2460702.12000000000000000001") != canonical("2460702.12")
