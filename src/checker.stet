@@ -11,7 +11,7 @@ import ./reading { Reading }
 import ./row { Row }
 import ./tally { Tally }
 
-pub type Checker { now: Moment, header: Header, pub readonly tally: Tally }
+pub type Checker { now: Moment, pub readonly header: Header, pub readonly tally: Tally }
   // A report can't pass with a row that wasn't read.
   claim if @tally.passed() { @tally.rows == @tally.measurements + @tally.limits }
 
@@ -96,6 +96,9 @@ pub fn Checker.finish(edit self) -> List<Problem> {
   @tally.add_problems(problems)
   problems
 }
+
+// Lets the verdict count warnings that were found by comparing rows.
+pub fn Checker.add_warnings(edit self, count: Size) { @tally.warnings += count }
 
 // This isn't given the checker, so that it can't see anything of the other rows.
 fn check_row(line: Str, header: Header, now: Moment) -> CheckedLine {

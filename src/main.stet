@@ -1,4 +1,4 @@
-// starcheck [--rows] [FILE]
+// starcheck [--rows] [--compare] [FILE]
 //
 // Exits with 0 if the report passed, 1 if it has errors, and 2 if it couldn't be read.
 must only panic explicitly
@@ -6,12 +6,14 @@ must only panic explicitly
 import cli
 import io
 import ./checker { CheckedLine, Checker }
+import ./cross_checker { CrossCheck, CrossChecker }
 import ./problem { has_error }
 
 // Checks a variable star report in the AAVSO Extended File Format, and lists its problems by line.
 data Options {
   file: cli.FileOrDash?,  // the report; standard input if it's - or left out
   rows: Bool,             // also print what each row was understood to say
+  compare: Bool,          // also compare the rows with each other
 }
 
 Options is cli.Cli { file as "FILE" }
@@ -47,13 +49,23 @@ fn check_report(options: Options) -> Bool {
 
   claim if succeeds { print_findings.calls.size == Checker.check_line.calls.size }
 
-  var checker = Checker(Clock.now()), line_number = 0
+  var checker = Checker(Clock.now()), cross_checker = CrossChecker(), line_number = 0
   io.reader_or_stdin(options.file?.path()).each_line(line => {
     line_number += 1
-    print_findings(line_number, checker.check_line(line), show_reading: options.rows)
+    checked = checker.check_line(line)
+    print_findings(line_number, checked, show_reading: options.rows)
+    if options.compare {
+      cross_checker.add_line(line_number, line, checked, checker.header)
+    }
   })
 
   for problem in checker.finish() { Console.print("end of report: {problem.describe()}") }
+  if options.compare {
+    cross_check = cross_checker.finish()
+    print_cross_check(cross_check)
+    checker.add_warnings(cross_check.findings.size)
+  }
+
   Console.print(checker.tally.summary())
   Console.print(checker.tally.verdict())
   checker.tally.passed()
@@ -73,6 +85,12 @@ fn print_findings(line_number: Int, checked: CheckedLine, show_reading: Bool) {
   }
 
   for problem in checked.problems { Console.print("line {line_number}: {problem.describe()}") }
+}
+
+fn print_cross_check(cross_check: CrossCheck) {
+  for found in cross_check.findings {
+    Console.print("line {found.line}: {found.problem.describe()}")
+  }
 }
 
 fn main() -> u8 {

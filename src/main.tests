@@ -304,6 +304,23 @@ test "a wrong command line gets no verdict" with scenarios {
   })
 }
 
+test "--compare lists a repeat after the other problems, and counts it" with scenarios {
+  row = good_row.replace("110,11.090", "110,na")
+  report = "{header_text()}{row}\n{row}\n\n"
+  stdout = """
+    line 6: warning: KMAG gives no magnitude for check star "110"
+    line 7: warning: KMAG gives no magnitude for check star "110"
+    line 8: warning: the line is blank; remove it, or begin it with #
+    line 7: warning: the row repeats line 6
+    2 rows: 2 measurements, 0 fainter-than limits
+    Passed: 0 errors, 4 warnings
+
+    """
+  with_tool(() => {
+    expect run_command("--compare", input: report) == CommandResult { stdout }
+  })
+}
+
 // The model: reports are built from these choices, and judged by the spec's words alone.
 table Separator | declared: Str | text: Str {
   comma         | ","           | ","

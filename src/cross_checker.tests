@@ -1,0 +1,83 @@
+import ./checker { Checker }
+import ./helpers { good_row, header_text, row_with }
+import ./row { Field }
+
+fn cross_checked(report: [u8]) -> CrossCheck {
+  var checker = Checker(Clock.now()), cross_checker = CrossChecker()
+  for index, bytes in report.split('\n').list() {
+    checked = checker.check_line(bytes)
+    cross_checker.add_line(index + 1, bytes, checked, checker.header)
+  }
+
+  cross_checker.finish()
+}
+
+fn warnings_in(report: [u8]) -> List<Text> {
+  cross_checked(report).findings.map(found => "{found.line}: {found.problem.message}")
+}
+
+// The first of `lines` is line 6.
+fn warnings_for(lines: [Text]) -> List<Text> { warnings_in(header_text() + lines.join("\n")) }
+
+test "a repeat names the first row with its MAG, and a conflict the first row of all" {
+  magnitudes = ["14.5", "< 14.50", "14.50", "<14.5", "11.2", "+14.5", "11.20"]
+  expect warnings_for(magnitudes.map(text => row_with(:magnitude, text))) == [
+    `7: MAG "< 14.50" conflicts with "14.5" on line 6`,
+    "8: the row repeats line 6",
+    "9: the row repeats line 7",
+    `10: MAG "11.2" conflicts with "14.5" on line 6`,
+    "11: the row repeats line 6",
+    "12: the row repeats line 10",
+  ]
+}
+
+test "a repeat may be written another way, and needn't be the next row" {
+  (field, text) = each(
+    (Field.star, " ss cyg "),
+    (Field.filter, "v"),
+    (Field.date, "2450702.123400"),
+    (Field.comparison_name, "120"),
+    (Field.notes, "pasted"),
+  )
+  expect warnings_for([good_row, row_with(:filter, "B"), row_with(field, text)])
+    == ["8: the row repeats line 6"]
+}
+
+test "another star, filter or time is another observation" {
+  (field, text) =
+    each((Field.star, "SS  CYG"), (Field.filter, "CV"), (Field.date, "2450702.123400000001"))
+  expect warnings_for([good_row, row_with(field, text)]) == []
+}
+
+test "another observer or date format is another observation" {
+  (other, same) = each(("#OBSCODE=TST02", "#OBSCODE=tst01"), ("#DATE=HJD", "#DATE=jd"))
+  expect warnings_for([good_row, other, good_row, same, good_row]) == ["10: the row repeats line 6"]
+}
+
+test "a repeat is found under another delimiter" {
+  expect warnings_for([good_row, "#DELIM=;", good_row.replace(",", ";")])
+    == ["8: the row repeats line 6"]
+}
+
+test "names only match in the case of ASCII letters" {
+  expect warnings_for([row_with(:star, "α Ori"), row_with(:star, "Α Ori")]) == []
+
+  // These are α and β in an older encoding.
+  rest = row_with(:star, " Ori")
+  expect warnings_in(concat([header_text(), [0xe1], rest, "\n", [0xe2], rest])) == []
+}
+
+test "a line with an error takes no part" {
+  bad_row = each(row_with(:transformed, "MAYBE"), row_with(:notes, "\u{7}"), "{good_row},")
+  expect warnings_for([bad_row, good_row, bad_row, good_row]) == ["9: the row repeats line 7"]
+
+  // The first row's line gets the error for what the header lacks.
+  header = header_text().replace("#SOFTWARE", "# SOFTWARE")
+  expect warnings_in(header + "{good_row}\n".repeat(3)) == ["8: the row repeats line 7"]
+}
+
+test "a row takes no part without a valid observer and date format" {
+  expect warnings_for([good_row, each("#OBSCODE=", "#DATE=MJD"), good_row, good_row]) == []
+  header = header_text().replace(each("#OBSCODE", "#DATE"), "# ")
+  expect warnings_in(header + "{good_row}\n".repeat(3)) == []
+}

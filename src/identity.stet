@@ -1,0 +1,23 @@
+// The names by which rows are matched with each other.
+import ./row { Field }
+
+// A name with its ASCII letters in lower case. It's kept as bytes, since as text all the bytes that
+// aren't UTF-8 would be one letter, and different stars could pass for the same.
+pub type Name = List<u8>
+
+// Who observed which star, in which filter.
+pub data Subject { observer: Text, star: Name, filter: Name }
+
+// `fields` are a row's bytes, split on the delimiter.
+pub fn Subject.of_row(observer: Str, fields: [[u8]]) -> Subject {
+  Subject {
+    observer: observer.lower_ascii(),
+    star: name_in(fields, :star),
+    filter: name_in(fields, :filter),
+  }
+}
+
+fn name_in(fields: [[u8]], field: Field) -> Name {
+  written = fields.get(Int(field)) else panic("a row that was read has every field")
+  written.trim().lower_ascii()
+}
