@@ -40,3 +40,19 @@ test "short numbers have the same canonical text exactly when they're equal" {
 }
 
 expect canonical("2460702.12000000000000000001") != canonical("2460702.12")
+
+test rounded {
+  "11.1004"                    => 11.100
+  "11.1005"                    => 11.101
+  "11.10049999999999999999999" => 11.100
+  "-7.0005"                    => -7.001
+  "-.0004"                     => 0.000
+  "+9.9995"                    => 10.000
+  "000000000000000000000012."  => 12.000
+}
+
+test "every half is rounded away from zero" (thousandths: u16) {
+  below = Thousandths.units(Int(thousandths))
+  expect rounded("{below}5") == below + 0.001 and rounded("-{below}5") == -below - 0.001
+  expect rounded("{below}49") == below and rounded("-{below}49") == -below
+}
