@@ -1,20 +1,24 @@
 // Compares a report's rows with each other, for --compare.
 import ./checker { CheckedLine }
+import ./comparison
 import ./date
 import ./header { Header }
-import ./identity { Subject }
+import ./identity { Stars, Subject }
 import ./problem { Problem }
 import ./repeats { Observation, Repeats }
 import ./row { Row }
+import ./series { AllSeries, Sample, SeriesKey }
 
 pub data Finding { line: Int, problem: Problem }
 
-pub type CrossChecker { repeats: Repeats, findings: List<Finding> }
+pub type CrossChecker { repeats: Repeats, series: AllSeries, findings: List<Finding> }
 
 // What's printed for the option, in this order.
-pub data CrossCheck { findings: List<Finding> }
+pub data CrossCheck { findings: List<Finding>, summaries: List<Text> }
 
-pub fn CrossChecker.new() -> CrossChecker { CrossChecker { repeats: Repeats(), findings: [] } }
+pub fn CrossChecker.new() -> CrossChecker {
+  CrossChecker { repeats: Repeats(), series: AllSeries(), findings: [] }
+}
 
 // `checked` is what the checker made of the line, and `header` is what it has read so far.
 pub fn CrossChecker.add_line(
@@ -33,12 +37,27 @@ pub fn CrossChecker.add_line(
   text = bytes.utf8_lossy()
   row = Row.split(text, separator) catch _ { panic("a row that was read can be split") }
   time = date.canonical(row.get(:date), format) else panic("a row without an error has a date")
-  subject = Subject.of_row(observer, bytes.split(separator).list())
+  fields = bytes.split(separator).list()
+  subject = Subject.of_row(observer, fields)
 
   match @repeats.add(line, Observation { subject, format, time }, row.get(:magnitude)) {
-    some(:repeat(problem)) | some(:conflict(problem)) => @findings.push(Finding { line, problem })
+    some(:repeat(problem)) => {
+      @findings.push(Finding { line, problem })
+      return
+    }
+    some(:conflict(problem)) => @findings.push(Finding { line, problem })
     none => {}
   }
+
+  value = comparison.check_value(row) else return
+  @series.add(SeriesKey { subject, stars: Stars.of_row(fields) }, row, Sample { line, value })
 }
 
-pub fn CrossChecker.finish(take self) -> CrossCheck { CrossCheck { findings: take @findings } }
+pub fn CrossChecker.finish(take self) -> CrossCheck {
+  var summaries = List<Text>()
+  for _, series in @series.by_key {
+    if series.summary(series.spread()) is some(summary) { summaries.push(summary) }
+  }
+
+  CrossCheck { findings: take @findings, summaries }
+}

@@ -81,3 +81,62 @@ test "a row takes no part without a valid observer and date format" {
   header = header_text().replace(each("#OBSCODE", "#DATE"), "# ")
   expect warnings_in(header + "{good_row}\n".repeat(3)) == []
 }
+
+// A row for each item of `stars`, which is its CNAME, CMAG, KNAME and KMAG, at a time of its own.
+fn frames(stars: [Str]) -> List<Text> {
+  List.filled_by(stars.size, at => {
+    good_row.replace("105,10.593,110,11.090", stars[at]).replace(".1234,", ".{at.zero_pad(4)},")
+  })
+}
+
+fn summaries_for(lines: [Text]) -> List<Text> {
+  cross_checked(header_text() + lines.join("\n")).summaries
+}
+
+test "a series has the names of its first row, and is listed by that row's line" {
+  stars = ["a,10,K,10.5", "Ensemble,na,k,11", "ENSEMBLE,na,K,11.2", "A,-8,k,-7.4", "A,9,K,na"]
+  expect summaries_for(frames(stars)) == [
+    `series from line 6: "SS CYG" in "V", check star "K" against "a": 2 rows, median 0.600, scatter 0.100`,
+    `series from line 7: "SS CYG" in "V", check star "k" against an ensemble: 2 rows, median 11.200, scatter 0.200`,
+  ]
+}
+
+test "another star, filter, comparison star, check star or observer is another series" {
+  later = row_with(:date, "2450703.1")
+  (old_text, new_text) = each(
+    ("SS CYG", "U GEM"),
+    (",V,", ",B,"),
+    (",105,", ",106,"),
+    ("105,10.593", "ENSEMBLE,na"),
+    (",110,", ",111,"),
+    ("105,10.593,110", "10,10.593,5110"),
+    ("105,10.593,110", "110,10.593,105"),
+    ("SS CYG", "#OBSCODE=TST02\nSS CYG"),
+  )
+  expect summaries_for([good_row, later.replace(old_text, new_text)]) == []
+}
+
+test "a series goes on under another date format" {
+  expect summaries_for([good_row, "#DATE=HJD", good_row]).size == 1
+}
+
+test "a repeat is left out of a series, but a conflicting row stays in" {
+  expect summaries_for([good_row, good_row]) == []
+  expect summaries_for([good_row, row_with(:magnitude, "<14.5")]).size == 1
+
+  // It's left out even if the row that it repeats isn't in the series.
+  expect summaries_for([row_with(:check_magnitude, "na"), good_row, row_with(:date, "2450703.1")])
+    == []
+}
+
+test "a series' line has commas in its count, and no sign on zero" {
+  stars = List.filled(1000, "105,-0.0001,110,-0.0004"[..])
+  expect summaries_for(frames(stars))[0].ends_with(": 1,000 rows, median 0.000, scatter 0.000")
+}
+
+test "a series' names can't control or flood the terminal" {
+  text = each("A\tB", "A\u{9b}", "A\u{202e}", "x".repeat(41)[..])
+  row = row_with(each(:star, :filter, :comparison_name, :check_name), text)
+  summaries = summaries_for([row, row.replace("2450702", "2450703")])
+  expect summaries.size == 1 and not summaries[0].contains(text)
+}

@@ -8,6 +8,10 @@ pub type Name = List<u8>
 // Who observed which star, in which filter.
 pub data Subject { observer: Text, star: Name, filter: Name }
 
+// What a check value was measured with. An ensemble's comparison is the word ENSEMBLE, which no
+// single star has for its name.
+pub data Stars { comparison: Name, check: Name }
+
 // `fields` are a row's bytes, split on the delimiter.
 pub fn Subject.of_row(observer: Str, fields: [[u8]]) -> Subject {
   Subject {
@@ -15,6 +19,10 @@ pub fn Subject.of_row(observer: Str, fields: [[u8]]) -> Subject {
     star: name_in(fields, :star),
     filter: name_in(fields, :filter),
   }
+}
+
+pub fn Stars.of_row(fields: [[u8]]) -> Stars {
+  Stars { comparison: name_in(fields, :comparison_name), check: name_in(fields, :check_name) }
 }
 
 fn name_in(fields: [[u8]], field: Field) -> Name {

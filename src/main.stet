@@ -91,6 +91,8 @@ fn print_cross_check(cross_check: CrossCheck) {
   for found in cross_check.findings {
     Console.print("line {found.line}: {found.problem.describe()}")
   }
+
+  for summary in cross_check.summaries { Console.print(summary) }
 }
 
 fn main() -> u8 {

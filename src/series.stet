@@ -1,0 +1,46 @@
+// Groups the rows whose check values can be compared, and says how steady each group is.
+import ./comparison { CheckValue }
+import ./identity { Stars, Subject }
+import ./problem { quoted }
+import ./row { Row }
+import ./spread { Spread }
+
+pub data SeriesKey { subject: Subject, stars: Stars }
+pub data Sample { line: Int, value: CheckValue }
+
+// The title has the names as the first row wrote them.
+pub type Series { title: Text, samples: List<Sample> } where samples.size > 0
+
+// The series are in the order of their first lines.
+pub type AllSeries { pub readonly by_key: Map<SeriesKey, Series> }
+
+pub fn AllSeries.new() -> AllSeries { AllSeries { by_key: Map() } }
+
+pub fn AllSeries.add(edit self, take key: SeriesKey, row: Row, sample: Sample) {
+  if edit @by_key.get(key) is some(series) {
+    series.samples.push(sample)
+  } else {
+    @by_key[key] = Series { title: title_of(row), samples: [sample] }
+  }
+}
+
+fn title_of(row: Row) -> Text {
+  reference = match comparison.method_of(row) {
+    :ensemble => "an ensemble"
+    :single_star => quoted(row.get(:comparison_name))
+  }
+
+  (star, filter) = (quoted(row.get(:star)), quoted(row.get(:filter)))
+  "{star} in {filter}, check star {quoted(row.get(:check_name))} against {reference}"
+}
+
+pub fn Series.spread(self) -> Spread { Spread.of(@samples.map(sample => sample.value)) }
+
+// Returns none for a single row, which has nothing to be compared with.
+pub fn Series.summary(self, spread: Spread) -> Text? {
+  if @samples.size < 2 { return none }
+  figures = "{@samples.size.with_noun("row")}, median {spread.median}, scatter {spread.scatter}"
+  "{@name()}: {@title}: {figures}"
+}
+
+fn Series.name(self) -> Text { "series from line {@samples[0].line}" }
