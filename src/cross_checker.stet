@@ -4,12 +4,10 @@ import ./comparison
 import ./date
 import ./header { Header }
 import ./identity { Stars, Subject }
-import ./problem { Problem }
+import ./problem { Finding }
 import ./repeats { Observation, Repeats }
 import ./row { Row }
 import ./series { AllSeries, Sample, SeriesKey }
-
-pub data Finding { line: Int, problem: Problem }
 
 pub type CrossChecker { repeats: Repeats, series: AllSeries, findings: List<Finding> }
 
@@ -54,10 +52,15 @@ pub fn CrossChecker.add_line(
 }
 
 pub fn CrossChecker.finish(take self) -> CrossCheck {
-  var summaries = List<Text>()
+  var findings = take @findings, summaries = List<Text>()
   for _, series in @series.by_key {
-    if series.summary(series.spread()) is some(summary) { summaries.push(summary) }
+    spread = series.spread()
+    findings += series.outliers(spread)
+    if series.wide_scatter(spread) is some(found) { findings.push(found) }
+    if series.summary(spread) is some(summary) { summaries.push(summary) }
   }
 
-  CrossCheck { findings: take @findings, summaries }
+  // The sort is stable, so a line's conflict stays before its outlier, and that before a scatter.
+  findings.sort_by_int(found => found.line)
+  CrossCheck { findings, summaries }
 }

@@ -140,3 +140,16 @@ test "a series' names can't control or flood the terminal" {
   summaries = summaries_for([row, row.replace("2450702", "2450703")])
   expect summaries.size == 1 and not summaries[0].contains(text)
 }
+
+test "one line's warnings are a conflict, then an outlier, then a scatter" {
+  stars = ["14", "12", "12.15", "11.85", "12", "12.2", "10"].map(text => "ENSEMBLE,na,110,{text}")
+  rows = frames(stars.map(text => text[..]))
+  earlier = frames(["105,na,na,na"])[0].replace("11.235", "11.3")
+  expect warnings_for([earlier] + rows + [rows[1]]) == [
+    `7: MAG "11.235" conflicts with "11.3" on line 6`,
+    "7: the check star is 2.000 fainter than usual in the series from line 7",
+    "7: the check star scatters by 0.150 in the series from line 7",
+    "13: the check star is 2.000 brighter than usual in the series from line 7",
+    "14: the row repeats line 8",
+  ]
+}

@@ -8,6 +8,9 @@ pub type Problem { pub readonly severity: Severity, pub readonly message: Text }
   // No message can control the terminal. So text from the report has to go through `quoted`.
   claim is_printable(@message)
 
+// A problem that's printed later than its line was read.
+pub data Finding { line: Int, problem: Problem }
+
 const max_quoted_chars = 40
 
 pub fn error(take message: Text) -> Problem {

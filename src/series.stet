@@ -1,7 +1,7 @@
 // Groups the rows whose check values can be compared, and says how steady each group is.
 import ./comparison { CheckValue }
 import ./identity { Stars, Subject }
-import ./problem { quoted }
+import ./problem { Finding, quoted, warning }
 import ./row { Row }
 import ./spread { Spread }
 
@@ -35,6 +35,21 @@ fn title_of(row: Row) -> Text {
 }
 
 pub fn Series.spread(self) -> Spread { Spread.of(@samples.map(sample => sample.value)) }
+
+pub fn Series.outliers(self, spread: Spread) -> List<Finding> {
+  @samples.filter(sample => spread.is_outlier(sample.value)).map(sample => {
+    side = if sample.value > spread.median { "fainter" } else { "brighter" }
+    doubt =
+      "the check star is {spread.distance_to(sample.value)} {side} than usual in the {@name()}"
+    Finding { line: sample.line, problem: warning(doubt) }
+  })
+}
+
+pub fn Series.wide_scatter(self, spread: Spread) -> Finding? {
+  if not spread.is_wide() { return none }
+  doubt = "the check star scatters by {spread.scatter} in the {@name()}"
+  Finding { line: @samples[0].line, problem: warning(doubt) }
+}
 
 // Returns none for a single row, which has nothing to be compared with.
 pub fn Series.summary(self, spread: Spread) -> Text? {

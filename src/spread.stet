@@ -5,6 +5,10 @@ import ./number { Thousandths }
 pub type Distance = Thousandths where 0 <= it <= 200
 pub data Spread { median: CheckValue, scatter: Distance }
 
+// A check star may be this far off without a warning.
+const tolerance: Thousandths = 0.100
+const outlier_scatters = 5
+
 pub fn Spread.of(values: [CheckValue]) -> Spread {
   require values.size > 0
 
@@ -12,6 +16,15 @@ pub fn Spread.of(values: [CheckValue]) -> Spread {
   scatter = middle(values.map(value => (value.units - median).abs()))
   Spread { median: Thousandths.units(median), scatter: Thousandths.units(scatter) }
 }
+
+pub fn Spread.distance_to(self, value: CheckValue) -> Distance { (value - @median).abs() }
+
+pub fn Spread.is_outlier(self, value: CheckValue) -> Bool {
+  distance = @distance_to(value)
+  distance > tolerance and distance > @scatter * outlier_scatters
+}
+
+pub fn Spread.is_wide(self) -> Bool { @scatter > tolerance }
 
 // Of two middle values, this takes the higher.
 fn middle(take values: List<Int>) -> Int {
