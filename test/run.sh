@@ -28,3 +28,18 @@ awk -v row="$row" 'BEGIN { for (i = 0; i < 200000; i++) print row }' >> large.tx
 expect 0 '200,000 rows: 0 measurements, 200,000 fainter-than limits' large.txt
 echo "$row" | sed 's/,110,/,na,/' >> large.txt
 expect 1 'line 200006: error: KNAME must name a check star' < large.txt
+
+# A million rows for --compare. $1 and $2 are awk's expressions for row i's star and time. Each row
+# has a MAG of its own, and the check star jumps in the last one.
+million_rows() {
+  head -n 5 large.txt
+  awk 'BEGIN {
+    for (i = 0; i < 1000000; i++)
+      printf "V%d,2450702.%06d,1.%06d,na,V,NO,STD,ENSEMBLE,na,110,%s,na,na,X1,na\n",
+        '"$1, $2"', i, (i < 999999 ? "11.090" : "12.397")
+  }'
+}
+
+million_rows 1 i | expect 0 '1,000,000 rows, median 11.090, scatter 0.000' --compare
+million_rows 'i / 2' i | expect 0 'line 1000004: warning: the check star scatters by 1.307' --compare
+million_rows 1 1 | expect 0 'Passed: 0 errors, 1,000,000 warnings' --compare
