@@ -6,7 +6,7 @@ import ./fields
 import ./header { Header }
 import ./magnitude
 import ./names { is_name }
-import ./problem { Problem, error, has_error, quoted, warning }
+import ./problem { Finding, Problem, error, has_error, quoted, warning }
 import ./reading { Reading }
 import ./row { Row }
 import ./tally { Tally }
@@ -97,8 +97,12 @@ pub fn Checker.finish(edit self) -> List<Problem> {
   problems
 }
 
-// Lets the verdict count warnings that were found by comparing rows.
-pub fn Checker.add_warnings(edit self, count: Size) { @tally.warnings += count }
+// Lets the verdict count what was found by comparing the rows.
+pub fn Checker.count_findings(edit self, findings: [Finding]) {
+  claim @tally.passed() == (old @tally).passed()
+
+  for found in findings { @tally.add_problems([found.problem]) }
+}
 
 // This isn't given the checker, so that it can't see anything of the other rows.
 fn check_row(line: Str, header: Header, now: Moment) -> CheckedLine {

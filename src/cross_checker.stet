@@ -39,11 +39,11 @@ pub fn CrossChecker.add_line(
   subject = Subject.of_row(observer, fields)
 
   match @repeats.add(line, Observation { subject, format, time }, row.get(:magnitude)) {
-    some(:repeat(problem)) => {
-      @findings.push(Finding { line, problem })
+    some(:repeat(found)) => {
+      @findings.push(found)
       return
     }
-    some(:conflict(problem)) => @findings.push(Finding { line, problem })
+    some(:conflict(found)) => @findings.push(found)
     none => {}
   }
 

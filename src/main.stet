@@ -20,6 +20,7 @@ Options is cli.Cli { file as "FILE" }
 
 // Prints the problems and the summary, and returns whether the report passed.
 fn check_report(options: Options) -> Bool {
+  // These hold with or without --compare, so it can't change the verdict or hide a line's problem.
   // It passes only if no line got an error, and a row was read.
   claim if succeeds and result {
     every Checker.check_line returned checked { not has_error(checked.problems) }
@@ -63,7 +64,7 @@ fn check_report(options: Options) -> Bool {
   if options.compare {
     cross_check = cross_checker.finish()
     print_cross_check(cross_check)
-    checker.add_warnings(cross_check.findings.size)
+    checker.count_findings(cross_check.findings)
   }
 
   Console.print(checker.tally.summary())

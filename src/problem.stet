@@ -8,8 +8,10 @@ pub type Problem { pub readonly severity: Severity, pub readonly message: Text }
   // No message can control the terminal. So text from the report has to go through `quoted`.
   claim is_printable(@message)
 
-// A problem that's printed later than its line was read.
-pub data Finding { line: Int, problem: Problem }
+// What comparing the rows has to say about a line.
+pub type Finding { pub readonly line: Int, pub readonly problem: Problem }
+  // So comparing the rows can't fail a report.
+  claim @problem.severity is :warning
 
 const max_quoted_chars = 40
 
@@ -23,6 +25,12 @@ pub fn warning(take message: Text) -> Problem {
   proved require is_printable(message)
 
   Problem { severity: :warning, message }
+}
+
+pub fn Finding.new(line: Int, take message: Text) -> Finding {
+  proved require is_printable(message)
+
+  Finding { line, problem: warning(message) }
 }
 
 pub fn Problem.describe(self) -> Text { "{@severity.name}: {@message}" }

@@ -2,13 +2,13 @@
 import ./date { DateFormat }
 import ./identity { Subject }
 import ./magnitude { Magnitude }
-import ./problem { Problem, quoted, warning }
+import ./problem { Finding, quoted }
 
 // `time` is in its canonical spelling.
 pub data Observation { subject: Subject, format: DateFormat, time: Text }
 
 // A row that says the same as an earlier one, or gives another MAG than every earlier one.
-pub type Clash = repeat(Problem) | conflict(Problem)
+pub type Clash = repeat(Finding) | conflict(Finding)
 
 data FirstRow { line: Int, written_magnitude: Text }
 
@@ -30,9 +30,9 @@ pub fn Repeats.add(
 ) -> Clash? {
   first = @first_rows.get_or_insert(observation, FirstRow { line, written_magnitude })
   same = @first_lines.get_or_insert((first.line, magnitude.canonical(written_magnitude)), line)
-  if same != line { return :repeat(warning("the row repeats line {same}")) }
+  if same != line { return :repeat(Finding(line, "the row repeats line {same}")) }
   if first.line == line { return none }
 
   (own, other) = (quoted(written_magnitude), quoted(first.written_magnitude))
-  :conflict(warning("MAG {own} conflicts with {other} on line {first.line}"))
+  :conflict(Finding(line, "MAG {own} conflicts with {other} on line {first.line}"))
 }

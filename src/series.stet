@@ -1,7 +1,7 @@
 // Groups the rows whose check values can be compared, and says how steady each group is.
 import ./comparison { CheckValue }
 import ./identity { Stars, Subject }
-import ./problem { Finding, quoted, warning }
+import ./problem { Finding, quoted }
 import ./row { Row }
 import ./spread { Spread }
 
@@ -41,14 +41,13 @@ pub fn Series.outliers(self, spread: Spread) -> List<Finding> {
     side = if sample.value > spread.median { "fainter" } else { "brighter" }
     doubt =
       "the check star is {spread.distance_to(sample.value)} {side} than usual in the {@name()}"
-    Finding { line: sample.line, problem: warning(doubt) }
+    Finding(sample.line, doubt)
   })
 }
 
 pub fn Series.wide_scatter(self, spread: Spread) -> Finding? {
   if not spread.is_wide() { return none }
-  doubt = "the check star scatters by {spread.scatter} in the {@name()}"
-  Finding { line: @samples[0].line, problem: warning(doubt) }
+  Finding(@samples[0].line, "the check star scatters by {spread.scatter} in the {@name()}")
 }
 
 // Returns none for a single row, which has nothing to be compared with.
