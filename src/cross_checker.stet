@@ -54,10 +54,10 @@ pub fn CrossChecker.add_line(
 pub fn CrossChecker.finish(take self) -> CrossCheck {
   var findings = take @findings, summaries = List<Text>()
   for _, series in @series.by_key {
-    spread = series.spread()
-    findings += series.outliers(spread)
-    if series.wide_scatter(spread) is some(found) { findings.push(found) }
-    if series.summary(spread) is some(summary) { summaries.push(summary) }
+    review = series.review()
+    findings += review.outliers
+    if review.wide_scatter is some(found) { findings.push(found) }
+    if review.summary is some(summary) { summaries.push(summary) }
   }
 
   // The sort is stable, so a line's conflict stays before its outlier, and that before a scatter.

@@ -34,24 +34,34 @@ fn title_of(row: Row) -> Text {
   "{star} in {filter}, check star {quoted(row.get(:check_name))} against {reference}"
 }
 
-pub fn Series.spread(self) -> Spread { Spread.of(@samples.map(sample => sample.value)) }
+pub data Review { outliers: List<Finding>, wide_scatter: Finding?, summary: Text? }
 
-pub fn Series.outliers(self, spread: Spread) -> List<Finding> {
-  @samples.filter(sample => spread.is_outlier(sample.value)).map(sample => {
-    side = if sample.value > spread.median { "fainter" } else { "brighter" }
-    doubt =
-      "the check star is {spread.distance_to(sample.value)} {side} than usual in the {@name()}"
-    Finding(sample.line, doubt)
-  })
+pub fn Series.review(self) -> Review {
+  // Fewer than half of a series' rows are ever called outliers.
+  claim result.outliers.size * 2 < @samples.size
+
+  spread = Spread.of(@samples.map(sample => sample.value))
+  outliers = @samples.filter(sample => spread.is_outlier(sample.value))
+  Review {
+    outliers: outliers.map(sample => @outlier(sample, spread)),
+    wide_scatter: @wide_scatter(spread),
+    summary: @summary(spread),
+  }
 }
 
-pub fn Series.wide_scatter(self, spread: Spread) -> Finding? {
+fn Series.outlier(self, sample: Sample, spread: Spread) -> Finding {
+  side = if sample.value > spread.median { "fainter" } else { "brighter" }
+  distance = spread.distance_to(sample.value)
+  Finding(sample.line, "the check star is {distance} {side} than usual in the {@name()}")
+}
+
+fn Series.wide_scatter(self, spread: Spread) -> Finding? {
   if not spread.is_wide() { return none }
   Finding(@samples[0].line, "the check star scatters by {spread.scatter} in the {@name()}")
 }
 
 // Returns none for a single row, which has nothing to be compared with.
-pub fn Series.summary(self, spread: Spread) -> Text? {
+fn Series.summary(self, spread: Spread) -> Text? {
   if @samples.size < 2 { return none }
   figures = "{@samples.size.with_noun("row")}, median {spread.median}, scatter {spread.scatter}"
   "{@name()}: {@title}: {figures}"
