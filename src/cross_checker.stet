@@ -4,7 +4,7 @@ import ./comparison
 import ./date
 import ./header { Header }
 import ./identity { Stars, Subject }
-import ./problem { Finding }
+import ./problem { Finding, has_error }
 import ./repeats { Observation, Repeats }
 import ./row { Row }
 import ./series { AllSeries, Sample, SeriesKey }
@@ -26,6 +26,15 @@ pub fn CrossChecker.add_line(
   checked: CheckedLine,
   header: Header,
 ) {
+  // A line with an error takes no part.
+  claim if has_error(checked.problems) { identical(self, old self) }
+
+  // A row only joins a series of its own comparison star or ensemble, and its own check star.
+  claim every key: SeriesKey {
+    @series.samples_of(key) == (old @series).samples_of(key)
+      or (header.delimiter is some(declared) and key.stars.are_named_in(bytes, declared))
+  }
+
   if checked.reading is none or checked.problems.any(found => found.severity is :error) { return }
   observer = header.observer else return
   format = header.date_format else return

@@ -29,3 +29,11 @@ fn name_in(fields: [[u8]], field: Field) -> Name {
   written = fields.get(Int(field)) else panic("a row that was read has every field")
   written.trim().lower_ascii()
 }
+
+// For the claims, this finds CNAME and KNAME by their positions in the format.
+pub spec fn Stars.are_named_in(self, line: [u8], separator: Ascii) -> Bool {
+  fields = line.parts(separator)
+  fields.size > 9
+    and @comparison == fields[7].trim().lower_ascii()
+    and @check == fields[9].trim().lower_ascii()
+}

@@ -50,6 +50,9 @@ fn check_report(options: Options) -> Bool {
 
   claim if succeeds { print_findings.calls.size == Checker.check_line.calls.size }
 
+  // Rows are only compared, and kept, if that was asked for.
+  claim if not options.compare { CrossChecker.add_line never called }
+
   var checker = Checker(Clock.now()), cross_checker = CrossChecker(), line_number = 0
   io.reader_or_stdin(options.file?.path()).each_line(line => {
     line_number += 1

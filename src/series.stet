@@ -9,7 +9,7 @@ pub data SeriesKey { subject: Subject, stars: Stars }
 pub data Sample { line: Int, value: CheckValue }
 
 // The title has the names as the first row wrote them.
-pub type Series { title: Text, samples: List<Sample> } where samples.size > 0
+pub type Series { title: Text, pub readonly samples: List<Sample> } where samples.size > 0
 
 // The series are in the order of their first lines.
 pub type AllSeries { pub readonly by_key: Map<SeriesKey, Series> }
@@ -17,6 +17,12 @@ pub type AllSeries { pub readonly by_key: Map<SeriesKey, Series> }
 pub fn AllSeries.new() -> AllSeries { AllSeries { by_key: Map() } }
 
 pub fn AllSeries.add(edit self, take key: SeriesKey, row: Row, sample: Sample) {
+  // The sample goes at the end of its own series, and into no other.
+  claim every other: SeriesKey {
+    @samples_of(other)
+      == (old self).samples_of(other) + if other == old key { [sample] } else { [] }
+  }
+
   if edit @by_key.get(key) is some(series) {
     series.samples.push(sample)
   } else {
@@ -68,3 +74,7 @@ fn Series.summary(self, spread: Spread) -> Text? {
 }
 
 fn Series.name(self) -> Text { "series from line {@samples[0].line}" }
+
+pub spec fn AllSeries.samples_of(self, key: SeriesKey) -> [Sample] {
+  if @by_key.get(key) is some(series) { series.samples } else { [] }
+}
