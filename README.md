@@ -33,6 +33,36 @@ A CNAME or KNAME that equals NAME, ignoring case, counts as naming no star.
 | Other fields | NAME or FILT is missing; TRANS isn't YES or NO; MTYPE isn't STD, DIF or ABS; MERR or AMASS isn't a number or `na`; MERR is negative | An unknown filter, or O without NOTES; ABS; MERR is 0 or above 1; AMASS is outside 1 to 40; CHART is missing |
 | Any line | ASCII control characters other than tab, as in UTF-16 | It's blank, or isn't ASCII |
 
+## Comparing the rows
+`--compare` also finds rows that were pasted in twice, and frames in which the check star jumped. It
+only adds warnings, so it never changes whether the report passes. They come after the other
+problems, by line, and are followed by a line for each series of two or more rows:
+
+    line 8: warning: the check star is 1.298 fainter than usual in the series from line 6
+    line 11: warning: the row repeats line 8
+    line 12: warning: MAG "<14.5" conflicts with "14.5" on line 7
+    series from line 6: "SS CYG" in "V", check star "110" against "105": 6 rows, median 0.502, scatter 0.004
+
+- **Which rows.** A row takes part, even a limit, if its line has no error and the latest #OBSCODE
+  and #DATE are valid. Observer codes, names and filters match ignoring the case of ASCII letters.
+- **Repeats.** Rows with the same observer, NAME, FILT, #DATE format and time are one observation. A
+  row *repeats* the first of them that has its MAG, or else *conflicts* with the first of all. `11.2`
+  is the same as `11.20`, but a limit is never the same as a measurement.
+- **Check values.** An ensemble row's is KMAG, and a single-star row's is KMAG minus CMAG. Each is
+  first rounded to three decimals, with halves away from zero. A row has none if a magnitude that
+  it needs is missing or outside -50 to 50, or if KNAME names no star or equals CNAME.
+- **Series.** The rows that have a check value and the same observer, NAME, FILT, CNAME and KNAME
+  are a series, leaving out repeats. Its *median* is the middle check value, and its *scatter* is
+  the middle distance from that. Of two middle values, the higher is taken.
+- **Outliers.** A row gets a warning if it's more than 0.100 from the median, and also more than
+  five times the scatter. A scatter above 0.100 gets one on the series' first line.
+
+**A check star that's wrong all night isn't noticed,** since it's only compared with itself. If it's
+wrong in most of the frames, the good ones may be called the outliers.
+
+The option keeps what it needs of each row in memory. A million rows take about 2 seconds, and up
+to about 700 MB.
+
 ## What's left out
 This isn't AAVSO's own validator, and a report that passes may still be refused.
 - The format's details were written from memory, without AAVSO's document. The filter codes and
@@ -48,7 +78,9 @@ This isn't AAVSO's own validator, and a report that passes may still be refused.
 - The variable is only known by how NAME spells it. As a comparison or check star, `SS  CYG` or its
   AUID passes for another star than `SS CYG`, and `u Her` is taken for `U Her`.
 - The photometry isn't recomputed, and a check star isn't compared with its catalog magnitude.
-- Rows aren't compared with each other, for duplicates or for what a GROUP holds.
+- Rows are only compared with each other under `--compare`, and never for what a GROUP holds.
+- `--compare` doesn't look at CHART, so two stars that have one label on different charts are taken
+  for the same. Nor does it split a series by night, or match a time in JD with one in HJD or EXCEL.
 - Structure inside NOTES isn't read, and the lengths of DATE, NOTES and header values aren't checked.
 - AAVSO's Visual and Exoplanet formats aren't covered.
 
@@ -62,18 +94,23 @@ Proved, for every input, unless the program is stopped, runs out of memory or ca
 - **Limits.** If a row can be split and its MAG is `<` and a number, it's read, counted and worded
   for `--rows` as a limit, digit for digit, and never as a measurement, even if the row has errors.
 - **Methods.** A row is judged, and worded for `--rows`, by the method that its own CNAME gives.
-  Its errors and warnings don't depend on the rows above it, except that the first row is also told
-  what the header lacks. A row whose CNAME contains ENSEMBLE, in any case, passes only if it keeps
-  the ensemble rules.
+  Apart from what `--compare` adds, its errors and warnings don't depend on the rows above it,
+  except that the first row is also told what the header lacks. A row whose CNAME contains ENSEMBLE,
+  in any case, passes only if it keeps the ensemble rules.
 - **The variable.** A row never passes if its comparison star, or its ensemble's check star, has the
   variable's NAME, in any case.
-- **Line numbers.** Every problem that's found in a line is printed, with that line's number.
+- **Line numbers.** Every problem that's found in a line by itself is printed, with that line's
+  number.
 - **The terminal.** No problem's message holds an ASCII control character, such as an escape,
   whatever the report says.
 - **The verdict.** A report passes only if its header is whole and valid, it has a row, every row's
   magnitude was read, and no line got an error. It only fails for an error, and never for a warning.
   The last line begins with "Passed" just for a pass. The exit code is then 0, or 1 for a failure,
   or 2 if the report can't be read.
+- **`--compare`.** All of the above holds with it too, and all that it finds is a warning. A line
+  with an error takes no part. A row only joins a series with its own KNAME and CNAME, which gives
+  its method. A series' median and scatter are the middle values, and fewer than half of its rows
+  are outliers.
 
 A line that begins with # is never a row in these rules, even if it was meant as one.
 
@@ -85,8 +122,13 @@ Where the proofs stop, these are only tested:
 - Which doubts get a warning, including a row that has become a comment.
 - How a problem is worded, including its "error" or "warning" label.
 - Printing the summary's counts and the problems at the end of a report.
-- That a report's text can't control the terminal through `--rows`, or by a control or a direction
-  mark outside ASCII, and that a message cuts long text short.
+- That a report's text can't control the terminal through `--rows` or a series' line, or by a control
+  or a direction mark outside ASCII, and that a message cuts long text short.
+- The rest of `--compare`: that every row which should take part does, finding repeats and conflicts,
+  working out check values, keeping observers, stars and filters apart, and what's printed, in what
+  order. Its whole output is compared with a plain model's.
 
 The tests also compare generated reports with a simple model, damage reports at random, and run
-200,000 rows through the built program. No rule relies on a check at run time.
+200,000 rows through the built program, or a million with `--compare`. No rule relies on a check at
+run time. `--compare` does assume that a row with no error can be read again, and would stop with
+101 if it couldn't, which is only tested.
