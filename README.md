@@ -109,8 +109,8 @@ Proved, for every input, unless the program is stopped, runs out of memory or ca
   or 2 if the report can't be read.
 - **`--compare`.** All of the above holds with it too, and all that it finds is a warning. A line
   with an error takes no part. A row only joins a series with its own KNAME and CNAME, which gives
-  its method. A series' median and scatter are the middle values, and fewer than half of its rows
-  are outliers.
+  its method. Fewer than half of a series' rows are outliers. Of any check values, the median and
+  the scatter are the middle ones that are described above.
 
 A line that begins with # is never a row in these rules, even if it was meant as one.
 
@@ -125,8 +125,9 @@ Where the proofs stop, these are only tested:
 - That a report's text can't control the terminal through `--rows` or a series' line, or by a control
   or a direction mark outside ASCII, and that a message cuts long text short.
 - The rest of `--compare`: that every row which should take part does, finding repeats and conflicts,
-  working out check values, keeping observers, stars and filters apart, and what's printed, in what
-  order. Its whole output is compared with a plain model's.
+  working out check values, keeping observers, variables and filters apart, which rows are named as
+  outliers, and the lines that are printed, with their figures and order. Its whole output is
+  compared with a plain model's.
 
 The tests also compare generated reports with a simple model, damage reports at random, and run
 200,000 rows through the built program, or a million with `--compare`. No rule relies on a check at

@@ -53,6 +53,14 @@ fn check_report(options: Options) -> Bool {
   // Rows are only compared, and kept, if that was asked for.
   claim if not options.compare { CrossChecker.add_line never called }
 
+  // Each is handed over with its own line number, bytes and problems.
+  claim before CrossChecker.add_line(_, number, bytes, checked, _) {
+    number == Checker.check_line.calls.size
+      and last Checker.check_line(_, given) returned latest
+      and identical(latest, checked)
+      and given == bytes
+  }
+
   var checker = Checker(Clock.now()), cross_checker = CrossChecker(), line_number = 0
   io.reader_or_stdin(options.file?.path()).each_line(line => {
     line_number += 1
