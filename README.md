@@ -60,7 +60,7 @@ problems, by line, and are followed by a line for each series of two or more row
 **A check star that's wrong all night isn't noticed,** since it's only compared with itself. If it's
 wrong in most of the frames, the good ones may be called the outliers.
 
-The option keeps what it needs of each row in memory. A million rows take about 2 seconds, and up
+The option keeps what it needs of each row in memory. A million rows take 2 or 3 seconds, and up
 to about 700 MB.
 
 ## What's left out
