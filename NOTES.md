@@ -1,5 +1,12 @@
 # Notes
 
+## Open question
+- **How should `--range` show a fainter-than limit?** Its ticket counts such a row, but never
+  mentions limits, and `faintest 14.500` for `<14.5` would break rule 2. So a limit counts, and is
+  ranked by its number, as the ticket says, but keeps its `<` when it's an end of the range. The span
+  is then `at least` the difference if only the faintest is a limit, and `unknown` if the brightest
+  is. Would you rather have the ends taken from measurements alone?
+
 ## Rules that must always hold
 1. My rows are split on the delimiter that I declared, and never on a guessed one.
 2. A magnitude such as `<14.5` is accepted, and stays a limit. It never becomes a measurement.
@@ -17,6 +24,9 @@
 12. Fewer than half of a series' rows are ever called outliers.
 13. A row's check value is only compared with those of its own method, comparison star and check
     star.
+14. `--range` only adds its own lines. It never changes another line, or whether my report passes.
+15. A range's brightest is never fainter than its faintest, and each comes from the line that it
+    names.
 
 ## Other rules
 - Keywords, filter codes and `na` may be in any case, and spaces around a field or value are ignored.
@@ -54,10 +64,13 @@
 - Lines end with LF or CR LF, and a UTF-8 byte-order mark at the start of the input is ignored.
 - For `--compare`, times and MAGs are equal only if they're the same number to the last digit. Zeros
   at either end, a `+` and the sign of zero make no difference.
-- For `--compare`, names match byte for byte apart from the case of ASCII letters. So `α Ori` isn't
-  `Α Ori`, and names that differ in bytes which aren't UTF-8 are kept apart.
+- For `--compare` and `--range`, names match byte for byte apart from the case of ASCII letters. So
+  `α Ori` isn't `Α Ori`, and names that differ in bytes which aren't UTF-8 are kept apart.
 - A CMAG or KMAG is a stand-in, and KNAME names no star or equals CNAME, just when the row's own
   warning says so. So 50.0004 gives no check value, though it rounds to 50.000.
 - A repeat is left out of every series, even if its comparison or check star isn't that of the row
   that it repeats.
-- What the header lacks is an error on the first row's line, so `--compare` leaves that row out.
+- What the header lacks is an error on the first row's line, so `--compare` and `--range` leave that
+  row out.
+- Unlike `--compare`, `--range` counts a row below an invalid #OBSCODE or #DATE, since the error
+  isn't on the row's own line.
