@@ -1,5 +1,5 @@
 // The variable star's own brightness: the MAG field.
-import ./number
+import ./number { Thousandths }
 import ./problem { Problem, error, has_error, quoted, warning }
 
 // Each case holds the number as it was written, since trailing zeros show its precision.
@@ -8,6 +8,8 @@ pub type Magnitude = measured(Text) | fainter_than(Text)
 // Values beyond these are usually a program's placeholder, such as 99.999, or instrumental.
 const brightest_likely = -5.0
 const faintest_likely = 25.0
+
+pub type LikelyValue = Thousandths where -5 <= it <= 25
 
 pub fn parse(text: Str) -> Magnitude? {
   claim (result is not none) == is_valid(text)
@@ -39,7 +41,7 @@ pub fn problems(text: Str) -> List<Problem> {
     found.push(warning("MAG {quoted(text)} should have a decimal point"))
   }
 
-  if not (brightest_likely <= value <= faintest_likely) {
+  if not is_likely(value) {
     found.push(
       warning(
         "MAG {quoted(text)} is outside the likely range of {brightest_likely} to {faintest_likely}"
@@ -55,6 +57,20 @@ pub fn canonical(text: Str) -> Magnitude {
   digits = number.canonical(digits_of(text))
   if text.starts_with("<") { :fainter_than(digits) } else { :measured(digits) }
 }
+
+// Rounds the number to three decimals, or returns none if it gets the warning that it's unlikely.
+pub fn Magnitude.likely_value(self) -> LikelyValue? {
+  digits = match self {
+    :measured(written) | :fainter_than(written) => written
+  }
+
+  value = number.parse(digits) else panic("a MAG that was read is a number")
+  if not is_likely(value) { return none }
+  rounded = number.rounded(digits) else panic("a likely MAG is small enough to round")
+  LikelyValue.of(rounded) else panic("rounding keeps a likely MAG in its range")
+}
+
+fn is_likely(value: F64) -> Bool { brightest_likely <= value <= faintest_likely }
 
 fn digits_of(text: Str) -> Str {
   if text.strip_prefix("<") is some(rest) { rest.trim() } else { text }

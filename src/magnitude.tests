@@ -25,3 +25,20 @@ test "a MAG is the same however it's written, but a limit isn't a measurement" {
   expect canonical("<14.5") == canonical(each("<14.50", "< 14.5"))
   expect canonical("14.5") != canonical(each("<14.5", "-14.5", "14.501"))
 }
+
+test "a likely MAG is rounded by its digits" {
+  (text, thousandths) = each(
+    ("11.1995", 11_200),
+    ("-1.0005", -1_001),
+    ("24.9995", 25_000),
+    ("-5.0", -5_000),
+    ("+000000000000000000000009", 9_000),
+  )
+  expect parse(each("", "<", "< ") + text)?.likely_value()?.units == thousandths
+}
+
+test "a MAG has no likely value just when it's warned of as outside the range" {
+  text = each("", "<") + each("25.", "-5.", "99.") + "0".repeat(each(0..20)) + each("0", "4")
+  is_warned = problems(text).any(found => found.message.contains("outside the likely range"))
+  expect (parse(text)?.likely_value() is none) == is_warned
+}
