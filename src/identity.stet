@@ -8,6 +8,9 @@ pub type Name = List<u8>
 // Who observed which star, in which filter.
 pub data Subject { observer: Text, star: Name, filter: Name }
 
+// A star in a filter, whoever observed it.
+pub data Target { star: Name, filter: Name }
+
 // What a check value was measured with. An ensemble's comparison is the word ENSEMBLE, which no
 // single star has for its name.
 pub data Stars { comparison: Name, check: Name }
@@ -19,6 +22,10 @@ pub fn Subject.of_row(observer: Str, fields: [[u8]]) -> Subject {
     star: name_in(fields, :star),
     filter: name_in(fields, :filter),
   }
+}
+
+pub fn Target.of_row(fields: [[u8]]) -> Target {
+  Target { star: name_in(fields, :star), filter: name_in(fields, :filter) }
 }
 
 pub fn Stars.of_row(fields: [[u8]]) -> Stars {

@@ -1,4 +1,4 @@
-// starcheck [--rows] [--compare] [FILE]
+// starcheck [--rows] [--compare] [--range] [FILE]
 //
 // Exits with 0 if the report passed, 1 if it has errors, and 2 if it couldn't be read.
 must only panic explicitly
@@ -8,12 +8,14 @@ import io
 import ./checker { CheckedLine, Checker }
 import ./cross_checker { CrossCheck, CrossChecker }
 import ./problem { has_error }
+import ./ranges { Ranges }
 
 // Checks a variable star report in the AAVSO Extended File Format, and lists its problems by line.
 data Options {
   file: cli.FileOrDash?,  // the report; standard input if it's - or left out
   rows: Bool,             // also print what each row was understood to say
   compare: Bool,          // also compare the rows with each other
+  range: Bool,            // also print each star's range of brightness in each filter
 }
 
 Options is cli.Cli { file as "FILE" }
@@ -61,7 +63,8 @@ fn check_report(options: Options) -> Bool {
       and given == bytes
   }
 
-  var checker = Checker(Clock.now()), cross_checker = CrossChecker(), line_number = 0
+  var checker = Checker(Clock.now()), cross_checker = CrossChecker(), ranges = Ranges()
+  var line_number = 0
   io.reader_or_stdin(options.file?.path()).each_line(line => {
     line_number += 1
     checked = checker.check_line(line)
@@ -69,6 +72,8 @@ fn check_report(options: Options) -> Bool {
     if options.compare {
       cross_checker.add_line(line_number, line, checked, checker.header)
     }
+
+    if options.range { ranges.add_line(line_number, line, checked, checker.header) }
   })
 
   for problem in checker.finish() { Console.print("end of report: {problem.describe()}") }
@@ -78,6 +83,7 @@ fn check_report(options: Options) -> Bool {
     checker.count_findings(cross_check.findings)
   }
 
+  print_ranges(ranges)
   Console.print(checker.tally.summary())
   Console.print(checker.tally.verdict())
   checker.tally.passed()
@@ -105,6 +111,10 @@ fn print_cross_check(cross_check: CrossCheck) {
   }
 
   for summary in cross_check.summaries { Console.print(summary) }
+}
+
+fn print_ranges(ranges: Ranges) {
+  for _, range in ranges.by_target { Console.print(range.describe()) }
 }
 
 fn main() -> u8 {
