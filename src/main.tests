@@ -948,3 +948,87 @@ test "--compare never changes a damaged report's verdict or problems" (damage: L
     expect not compared.stdout.replace("\n", "").has_controls()
   })
 }
+
+// The model for --range. A MAG stands for its thousandths, or for none if its row doesn't count.
+data Sighting { line: Int, star: Choice, filter: Choice, value: Int, mark: Text }
+
+// Adds a row to the report, and returns it if it counts.
+fn add_sighting(edit report: Text, edit rng: random.Rng) -> Sighting? {
+  star = drawn(edit rng, [("SS CYG", 1), ("ss Cyg", 1), ("SS CYGC", 2), ("SS  CYG", 3)])
+  filter = drawn(edit rng, [("V", 1), ("v", 1), ("CV", 2)])
+  transformed = drawn(edit rng, [("NO", 1), ("YES", 1), ("MAYBE", none), ("NO,NO", none)])
+  mark = ["", "", "", "<"][rng.below(4)]
+  brightness = drawn(edit rng, [
+    ("11.2", 11_200),
+    ("11.1995", 11_200),
+    ("+11.2005", 11_201),
+    (" 9", 9_000),
+    ("-.0004", 0),
+    ("-4.9995", -5_000),
+    ("25.0", 25_000),
+    ("25.0004", none),
+    ("-5.0004", none),
+    ("bright", none),
+  ])
+
+  report.add(["", "", "\n", "#OBSCODE=B\n", "#OBSCODE=?\n", "#DATE=HJD\n"][rng.below(6)])
+  method = ["STD,105,10.593", "DIF,106,9.1", "STD,ENSEMBLE,na"][rng.below(3)]
+  report.add("{star.text},2450702.{rng.below(9)},{mark}{brightness.text},na,{filter.text},")
+  report.add("{transformed.text},{method},110,11.090,na,na,X1,na\n")
+  if transformed.meaning is none { return none }
+  Sighting { line: report.count("\n"), star, filter, value: try brightness.meaning, mark }
+}
+
+fn Sighting.shown(self) -> Text { "{@mark}{figure(@value)} on line {@line}" }
+
+fn modeled_ranges(sightings: [Sighting]) -> List<Text> {
+  var lines = List<Text>()
+  for first in sightings {
+    group = sightings.filter(other => {
+      other.star.meaning == first.star.meaning and other.filter.meaning == first.filter.meaning
+    })
+
+    if group[0].line != first.line { continue }
+    brightest = group.sorted_by(it => (it.value, it.line))[0]
+    faintest = group.sorted_by(it => (-it.value, it.line))[0]
+    var span = figure(faintest.value - brightest.value)
+    if faintest.mark == "<" { span = "at least {span}" }
+    if brightest.mark == "<" { span = "unknown" }
+    names = "\"{first.star.text}\" in \"{first.filter.text}\""
+    rows = if group.size == 1 { "1 row" } else { "{group.size} rows" }
+    ends = "brightest {brightest.shown()}, faintest {faintest.shown()}"
+    lines.push("range of {names}: {rows}, {ends}, span {span}")
+  }
+
+  lines
+}
+
+test "--range adds just what the model does, and changes nothing else" (seed: u32) with scenarios {
+  var rng = random.new(u64(seed)), report = header_text(), sightings = List<Sighting>()
+  for _ in 0..rng.below(40) {
+    if add_sighting(edit report, edit rng) is some(sighting) { sightings.push(sighting) }
+  }
+
+  arguments = ["", "--rows ", "--compare ", "--rows --compare "][rng.below(4)]
+  with_tool(() => {
+    plain = run_command(arguments.trim(), input: report)
+    lines = plain.stdout.lines().map(line => "{line}")
+    expected = lines[..lines.size - 2] + modeled_ranges(sightings) + lines[lines.size - 2..]
+    expect run_command("{arguments}--range", input: report)
+      == CommandResult { ..plain, stdout: expected.join("\n") + "\n" }
+  })
+}
+
+test "--range only adds its own lines to a damaged report's" (damage: List<(u16, u8)>)
+    with scenarios {
+  var report =
+    concat([header_text(), "{good_row}\n".repeat(3), good_row.replace("11.235", "<14.5")])
+  for (position, byte) in damage { report[Int(position) % report.size] = byte }
+  with_tool(() => {
+    plain = run_command("--rows --compare", input: report)
+    ranged = run_command("--rows --compare --range", input: report)
+    others = ranged.stdout.lines().filter(line => not line.starts_with("range of "))
+    expect CommandResult { ..ranged, stdout: others.join("\n") + "\n" } == plain
+    expect not ranged.stdout.replace("\n", "").has_controls()
+  })
+}
