@@ -29,8 +29,8 @@ expect 0 '200,000 rows: 0 measurements, 200,000 fainter-than limits' large.txt
 echo "$row" | sed 's/,110,/,na,/' >> large.txt
 expect 1 'line 200006: error: KNAME must name a check star' < large.txt
 
-# A million rows for --compare. $1 and $2 are awk's expressions for row i's star and time. Each row
-# has a MAG of its own, and the check star jumps in the last one.
+# A million rows for --compare and --range. $1 and $2 are awk's expressions for row i's star and
+# time. Each row has a MAG of its own, and the check star jumps in the last one.
 million_rows() {
   head -n 5 large.txt
   awk 'BEGIN {
@@ -43,3 +43,7 @@ million_rows() {
 million_rows 1 i | expect 0 '1,000,000 rows, median 11.090, scatter 0.000' --compare
 million_rows 'i / 2' i | expect 0 'line 1000004: warning: the check star scatters by 1.307' --compare
 million_rows 1 1 | expect 0 'Passed: 0 errors, 1,000,000 warnings' --compare
+
+ends='brightest 1.000 on line 6, faintest 2.000 on line 999506'
+million_rows 1 i | expect 0 "1,000,000 rows, $ends, span 1.000" --range
+million_rows i i | expect 0 '"V999999" in "V": 1 row, brightest 2.000 on line 1000005' --range
