@@ -44,3 +44,11 @@ pub spec fn Stars.are_named_in(self, line: [u8], separator: Ascii) -> Bool {
     and @comparison == fields[7].trim().lower_ascii()
     and @check == fields[9].trim().lower_ascii()
 }
+
+// The same for NAME and FILT.
+pub spec fn Target.is_named_in(self, line: [u8], separator: Ascii) -> Bool {
+  fields = line.parts(separator)
+  fields.size > 4
+    and @star == fields[0].trim().lower_ascii()
+    and @filter == fields[4].trim().lower_ascii()
+}

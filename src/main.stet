@@ -22,7 +22,7 @@ Options is cli.Cli { file as "FILE" }
 
 // Prints the problems and the summary, and returns whether the report passed.
 fn check_report(options: Options) -> Bool {
-  // These hold with or without --compare, so it can't change the verdict or hide a line's problem.
+  // These hold whatever the options, so none can change the verdict or hide a line's problem.
   // It passes only if no line got an error, and a row was read.
   claim if succeeds and result {
     every Checker.check_line returned checked { not has_error(checked.problems) }
@@ -54,9 +54,17 @@ fn check_report(options: Options) -> Bool {
 
   // Rows are only compared, and kept, if that was asked for.
   claim if not options.compare { CrossChecker.add_line never called }
+  claim if not options.range { Ranges.add_line never called }
 
   // Each is handed over with its own line number, bytes and problems.
   claim before CrossChecker.add_line(_, number, bytes, checked, _) {
+    number == Checker.check_line.calls.size
+      and last Checker.check_line(_, given) returned latest
+      and identical(latest, checked)
+      and given == bytes
+  }
+
+  claim before Ranges.add_line(_, number, bytes, checked, _) {
     number == Checker.check_line.calls.size
       and last Checker.check_line(_, given) returned latest
       and identical(latest, checked)
@@ -114,6 +122,10 @@ fn print_cross_check(cross_check: CrossCheck) {
 }
 
 fn print_ranges(ranges: Ranges) {
+  claim before Console.print(text) {
+    any _, range in ranges.by_target { text == range.describe() }
+  }
+
   for _, range in ranges.by_target { Console.print(range.describe()) }
 }
 

@@ -11,6 +11,8 @@ pub type Range {
   pub readonly brightest: Point,
   pub readonly faintest: Point,
 }
+  // The brightest is never fainter than the faintest.
+  claim @brightest.value <= @faintest.value
 
 pub fn Range.new(take title: Text, first: Point) -> Range {
   Range { title, rows: 1, brightest: first, faintest: first }
@@ -18,12 +20,24 @@ pub fn Range.new(take title: Text, first: Point) -> Range {
 
 // Of equal points, the earlier one stays.
 pub fn Range.add(edit self, point: Point) {
+  // No row is left outside its range.
+  claim @brightest.value.units == min(old @brightest.value.units, point.value.units)
+  claim @faintest.value.units == max(old @faintest.value.units, point.value.units)
+
   @rows += 1
   if point.value < @brightest.value { @brightest = point }
   if point.value > @faintest.value { @faintest = point }
 }
 
 pub fn Range.describe(self) -> Text {
+  // Each end is shown with its own line, and a limit as a limit.
+  spec bright = "{if @brightest.is_limit { "<" } else { "" }}{@brightest.value}"
+  spec faint = "{if @faintest.is_limit { "<" } else { "" }}{@faintest.value}"
+  claim result.starts_with(
+    "range of {@title}: {@rows.with_noun("row")}, "
+      + "brightest {bright} on line {@brightest.line}, faintest {faint} on line {@faintest.line},"
+  )
+
   ends = "brightest {@brightest.describe()}, faintest {@faintest.describe()}"
   "range of {@title}: {@rows.with_noun("row")}, {ends}, span {@describe_span()}"
 }

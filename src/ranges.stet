@@ -2,17 +2,33 @@
 import ./checker { CheckedLine }
 import ./header { Header }
 import ./identity { Target }
-import ./problem { quoted }
+import ./number
+import ./problem { has_error, quoted }
 import ./range { Point, Range }
 import ./row { Row }
 
 // The ranges are in the order of their first rows.
 pub type Ranges { pub readonly by_target: Map<Target, Range> }
 
-pub fn Ranges.new() -> Ranges { Ranges { by_target: Map() } }
+pub fn Ranges.new() -> Ranges {
+  claim result.by_target.is_empty()
+
+  Ranges { by_target: Map() }
+}
 
 // `checked` is what the checker made of the line, and `header` is what it has read so far.
 pub fn Ranges.add_line(edit self, line: Int, bytes: [u8], checked: CheckedLine, header: Header) {
+  // A line with an error doesn't count.
+  claim if has_error(checked.problems) { identical(self, old self) }
+
+  // Each end of each range stays as it was, or comes from this line, which has its star and filter.
+  claim every key, now in @by_target {
+    was = (old @by_target).get(key)
+    is_own = header.delimiter is some(declared) and key.is_named_in(bytes, declared)
+    (was?.brightest == now.brightest or (is_own and comes_from(now.brightest, line, checked)))
+      and (was?.faintest == now.faintest or (is_own and comes_from(now.faintest, line, checked)))
+  }
+
   point = point_of(line, checked) else return
   separator = header.delimiter else panic("a row that was read has a delimiter")
   target = Target.of_row(bytes.split(separator).list())
@@ -34,4 +50,13 @@ fn title_of(bytes: [u8], separator: Ascii) -> Text {
   text = bytes.utf8_lossy()
   row = Row.split(text, separator) catch _ { panic("a row that was read can be split") }
   "{quoted(row.get(:star))} in {quoted(row.get(:filter))}"
+}
+
+// For the claims: the point has the line's number and its rounded MAG, and is a limit if that is.
+spec fn comes_from(point: Point, line: Int, checked: CheckedLine) -> Bool {
+  reading = checked.reading else return false
+  point.line == line and match reading.brightness {
+    :measured(value) => not point.is_limit and number.rounded(value) == point.value
+    :fainter_than(limit) => point.is_limit and number.rounded(limit) == point.value
+  }
 }
