@@ -63,6 +63,28 @@ wrong in most of the frames, the good ones may be called the outliers.
 The option keeps what it needs of each row in memory. A million rows take 2 or 3 seconds, and up
 to about 700 MB.
 
+## Each star's range
+`--range` prints a line for each star and filter, in which a mistyped MAG stands out. The lines come
+in the order of their first rows, just before the summary. It works with or without `--rows` and
+`--compare`, and changes no other line, nor whether the report passes.
+
+    range of "SS CYG" in "V": 300 rows, brightest 1.235 on line 106, faintest 11.480 on line 12, span 10.245
+    range of "U GEM" in "V": 3 rows, brightest 11.200 on line 306, faintest <14.500 on line 308, span at least 3.300
+
+- **Which rows.** A row counts unless its line has an error, or it's warned that its MAG is outside
+  -5 to 25. A repeated row counts each time. Where no row counts, there's no line.
+- **Stars and filters.** Rows go together if their NAME and FILT match, ignoring the case of ASCII
+  letters, whatever their observer, method or MTYPE. The names are as the first of them wrote them.
+- **Figures.** Each MAG is first rounded to three decimals, with halves away from zero. The
+  *brightest* is the lowest, the *faintest* is the highest, and the *span* is their difference. Of
+  equal ones, the first line is named.
+- **Limits.** A limit counts, and is ranked by its number, but keeps its `<`. The star may have been
+  any amount fainter, so the span is `at least` the difference if only the faintest is a limit, and
+  `unknown` if the brightest is.
+
+A million rows take 1 or 2 seconds. The option's memory grows only with the number of stars and
+filters, by about 200 bytes for each line that it prints.
+
 ## What's left out
 This isn't AAVSO's own validator, and a report that passes may still be refused.
 - The format's details were written from memory, without AAVSO's document. The filter codes and
@@ -78,7 +100,8 @@ This isn't AAVSO's own validator, and a report that passes may still be refused.
 - The variable is only known by how NAME spells it. As a comparison or check star, `SS  CYG` or its
   AUID passes for another star than `SS CYG`, and `u Her` is taken for `U Her`.
 - The photometry isn't recomputed, and a check star isn't compared with its catalog magnitude.
-- Rows are only compared with each other under `--compare`, and never for what a GROUP holds.
+- Rows are only checked against each other under `--compare`, and never for what a GROUP holds.
+  `--range` shows a wide span, but doesn't warn of it.
 - `--compare` doesn't look at CHART, so two stars that have one label on different charts are taken
   for the same. Nor does it split a series by night, or match a time in JD with one in HJD or EXCEL.
 - Structure inside NOTES isn't read, and the lengths of DATE, NOTES and header values aren't checked.
@@ -111,6 +134,10 @@ Proved, for every input, unless the program is stopped, runs out of memory or ca
   with an error takes no part. A row only joins a series with its own KNAME and CNAME, which gives
   its method. Fewer than half of a series' rows are outliers. Of any check values, the median and
   the scatter are the middle ones that are described above.
+- **`--range`.** All of the above holds with it too, so it can't change the verdict or hide a line's
+  problem. A line with an error doesn't count. The number of a range's brightest is never above that
+  of its faintest. Each is the rounded MAG of the line that it names, which has that range's NAME
+  and FILT, and is shown with `<` just if that MAG is a limit. The rounding itself is only tested.
 
 A line that begins with # is never a row in these rules, even if it was meant as one.
 
@@ -122,14 +149,17 @@ Where the proofs stop, these are only tested:
 - Which doubts get a warning, including a row that has become a comment.
 - How a problem is worded, including its "error" or "warning" label.
 - Printing the summary's counts and the problems at the end of a report.
-- That a report's text can't control the terminal through `--rows` or a series' line, or by a control
-  or a direction mark outside ASCII, and that a message cuts long text short.
+- That a report's text can't control the terminal through `--rows` or the line of a series or a
+  range, or by a control or a direction mark outside ASCII, and that a message cuts long text short.
 - The rest of `--compare`: that every row which should take part does, finding repeats and conflicts,
   working out check values, keeping observers, variables and filters apart, which rows are named as
   outliers, and the lines that are printed, with their figures and order. Its whole output is
   compared with a plain model's.
+- The rest of `--range`: that every other line stays exactly as it is, which rows without an error
+  count, that the ends are the first lowest and highest of all those, and each line's names, count,
+  span and place. Its whole output is compared with a plain model's too.
 
 The tests also compare generated reports with a simple model, damage reports at random, and run
-200,000 rows through the built program, or a million with `--compare`. No rule relies on a check at
-run time. `--compare` does assume that a row with no error can be read again, and would stop with
-101 if it couldn't, which is only tested.
+200,000 rows through the built program, or a million with `--compare` or `--range`. No rule relies on
+a check at run time. Those options do assume that a row with no error can be read again, and its
+magnitudes rounded, and would stop with 101 if it couldn't, which is only tested.
