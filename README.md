@@ -108,7 +108,13 @@ This isn't AAVSO's own validator, and a report that passes may still be refused.
 - AAVSO's Visual and Exoplanet formats aren't covered.
 
 ## What's proved, and what's tested
-Proved, for every input, unless the program is stopped, runs out of memory or can't print:
+These rules are proved for every report and with any options, provided that the program gets to the
+end. It may not if it's stopped, runs out of memory or can't print. That `--compare` and `--range`
+never crash it, with exit code 101, is only tested.
+
+A line that begins with # is never a row in these rules, even if it was meant as one. So a report
+can pass with such an observation left out.
+
 - **Errors.** A line gets an error exactly when the table's Errors column says so. So a good row gets
   none, whether its MAG is a measurement or a limit. The placeholders that NOTES.md lists, such as
   `nan`, `N.A.` and `#REF!`, never pass for a star that the row has to name. Other ones may.
@@ -119,27 +125,25 @@ Proved, for every input, unless the program is stopped, runs out of memory or ca
 - **Methods.** A row is judged, and worded for `--rows`, by the method that its own CNAME gives.
   Apart from what `--compare` adds, its errors and warnings don't depend on the rows above it,
   except that the first row is also told what the header lacks. A row whose CNAME contains ENSEMBLE,
-  in any case, passes only if it keeps the ensemble rules.
+  ignoring case, passes only if it keeps the ensemble rules.
 - **The variable.** A row never passes if its comparison star, or its ensemble's check star, has the
-  variable's NAME, in any case.
+  variable's NAME, ignoring case.
 - **Line numbers.** Every problem that's found in a line by itself is printed, with that line's
   number.
 - **The terminal.** No problem's message holds an ASCII control character, such as an escape,
   whatever the report says.
 - **The verdict.** A report passes only if its header is whole and valid, it has a row, every row's
   magnitude was read, and no line got an error. It only fails for an error, and never for a warning.
-  The last line begins with "Passed" just for a pass. The exit code is then 0, or 1 for a failure,
-  or 2 if the report can't be read.
-- **`--compare`.** All of the above holds with it too, and all that it finds is a warning. A line
-  with an error takes no part. A row only joins a series with its own KNAME and CNAME, which gives
-  its method. Fewer than half of a series' rows are outliers. Of any check values, the median and
-  the scatter are the middle ones that are described above.
-- **`--range`.** All of the above holds with it too, so it can't change the verdict or hide a line's
-  problem. A line with an error doesn't count. The number of a range's brightest is never above that
-  of its faintest. Each is the rounded MAG of the line that it names, which has that range's NAME
-  and FILT, and is shown with `<` just if that MAG is a limit. The rounding itself is only tested.
-
-A line that begins with # is never a row in these rules, even if it was meant as one.
+  The last line begins with "Passed" exactly when it passes. The exit code is 0 for a pass, 1 for a
+  failure, and 2 if the report can't be read.
+- **`--compare`.** All that it finds is a warning, so it can't change the verdict. A line with an
+  error takes no part. A series never mixes rows with different CNAMEs or KNAMEs, and so never mixes
+  methods. Fewer than half of a series' rows are outliers. Given a series' check values, its median
+  and scatter are worked out as described above.
+- **`--range`.** It can't change the verdict or hide a line's problem. A line with an error doesn't
+  count. A range's brightest is never a higher number than its faintest. Each is the rounded MAG of
+  the line that it names, and has `<` exactly when that MAG is a limit. Both come from rows of one
+  star and filter.
 
 Where the proofs stop, these are only tested:
 - What counts as a number and as a date, which the proofs take as given. Both are compared with
@@ -155,11 +159,11 @@ Where the proofs stop, these are only tested:
   working out check values, keeping observers, variables and filters apart, which rows are named as
   outliers, and the lines that are printed, with their figures and order. Its whole output is
   compared with a plain model's.
-- The rest of `--range`: that every other line stays exactly as it is, which rows without an error
-  count, that the ends are the first lowest and highest of all those, and each line's names, count,
-  span and place. Its whole output is compared with a plain model's too.
+- The rest of `--range`: that every other line stays exactly as it is, that the right rows count, and
+  that none of them is brighter or fainter than the ends. Also the rounding, which line is named in
+  a tie, and that each range is printed, in order, with the right names, count and span. Its whole
+  output is compared with a plain model's too.
 
 The tests also compare generated reports with a simple model, damage reports at random, and run
 200,000 rows through the built program, or a million with `--compare` or `--range`. No rule relies on
-a check at run time. Those options do assume that a row with no error can be read again, and its
-magnitudes rounded, and would stop with 101 if it couldn't, which is only tested.
+a check at run time.
