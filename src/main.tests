@@ -203,6 +203,80 @@ test "a first row that has become a comment is pointed out" with scenarios {
   })
 }
 
+test "a row that has become a comment is pointed out, even without 15 fields" with scenarios {
+  rows = """
+    SS CYG,2460702.1234,11.235,0.003,V,NO,STD,105,10.593,110,11.090,1.561,na,X16382L,na
+    #N/A,2460702.1234,11.235,0.003,V,NO,STD,105,10.593,110,11.090,1.561,na,X16382L,"moon, haze"
+    #REF!,2460702.1234,11.235,0.003,V,NO,STD,105,10.593,110,11.090,1.561,na,X16382L
+    #N/A,2460702.1234,11.235,0.003,V,NO,STD,105,10.593,110,11.090,1.561,na,X16382L,na
+    #N/A,2460702.1234,11.235,0.003,V,NO,STD,105,10.593,110
+    #N/A,2460702.1234,11.235,0.003,V,NO,STD,105,10.593
+    """
+  stdout = """
+    line 7: warning: the line seems to hold a row, but its # keeps that from being checked
+    line 8: warning: the line seems to hold a row, but its # keeps that from being checked
+    line 9: warning: the line looks like a row whose NAME is "#N/A", but its # makes it a comment
+    line 10: warning: the line seems to hold a row, but its # keeps that from being checked
+    1 row: 1 measurement, 0 fainter-than limits
+    Passed: 0 errors, 4 warnings
+
+    """
+  with_tool(() => {
+    expect run_command("", input: header_text() + rows) == CommandResult { stdout }
+  })
+}
+
+test "a row that has become a comment is pointed out, even if its NAME has the delimiter"
+    with scenarios {
+  rows = """
+    SS CYG!2460702.1234!11.235!0.003!V!NO!STD!105!10.593!110!11.090!1.561!na!X16382L!na
+    #REF!!2460702.1234!11.235!0.003!V!NO!STD!105!10.593!110!11.090!1.561!na!X16382L!na
+    #DIV/0!!2460702.1234!11.235!0.003!V!NO!STD!105!10.593!110!11.090!1.561!na!X16382L!na
+    #SS CYG!2460702.1234!11.235!0.003!V!NO!STD!105!10.593!110!11.090!1.561!na!X16382L!na
+    #N/A,2460702.1234,11.235,0.003,V,NO,STD,105,10.593,110,11.090,1.561,na,X16382L,na
+    """
+  stdout = """
+    line 7: warning: the line seems to hold a row, but its # keeps that from being checked
+    line 8: warning: the line seems to hold a row, but its # keeps that from being checked
+    1 row: 1 measurement, 0 fainter-than limits
+    Passed: 0 errors, 2 warnings
+
+    """
+  with_tool(() => {
+    expect run_command("", input: header_text("!") + rows) == CommandResult { stdout }
+  })
+}
+
+test "a row that has run into a # line is pointed out, after that line's other problems"
+    with scenarios {
+  report = """
+    #TYPE=EXTENDED
+    #OBSCODE=TST01
+    #DELIM=,
+    #DATE=JD
+    #SOFTWARE=xSS CYG,2460702.1234,11.235,0.003,V,NO,STD,105,10.593,110,11.090,1.561,na,X16382L,na
+    #NAME,DATE,MAG,MERR,FILT,TRANS,MTYPE,CNAME,CMAG,KNAME,KMAG,AMASS,GROUP,CHART,NOTESSS CYG,2460702.1234,11.235,0.003,V,NO,STD,105,10.593,110,11.090,1.561,na,X16382L,na
+    #NAME,DATE,MAG,MERR,FILT,TRANS,MTYPE,CNAME,CMAG,KNAME,KMAG,AMASS,GROUP,CHART,NOTES
+    #Night 2,,,,,,,,,,,,,,,
+    #SS CYG,2460702.1234,11.235,0.003,V,NO,STD,105,10.593,110,11.090,1.561,na,X16382L,na
+    # SS CYG,2460702.1234,11.235,0.003,V,NO,STD,105,10.593,110,11.090,1.561,na,X16382L,na
+    #NOTE=xSS CYG,2460702.1234,11.235,0.003,V,NO,STD,105,10.593,110,11.090,1.561,na,X16382L,na
+    SS CYG,2460702.1234,11.235,0.003,V,NO,STD,105,10.593,110,11.090,1.561,na,X16382L,na
+    """
+  stdout = """
+    line 5: warning: the line seems to hold a row, but its # keeps that from being checked
+    line 6: warning: the line seems to hold a row, but its # keeps that from being checked
+    line 11: warning: "NOTE" isn't a known parameter, so the line is taken as a comment
+    line 11: warning: the line seems to hold a row, but its # keeps that from being checked
+    1 row: 1 measurement, 0 fainter-than limits
+    Passed: 0 errors, 4 warnings
+
+    """
+  with_tool(() => {
+    expect run_command("", input: report) == CommandResult { stdout }
+  })
+}
+
 test "a #DATE line governs the rows below it" with scenarios {
   excel_row = good_row.replace("2450702.1234", "9/10/1997 2:57:42 PM")
   report = "{header_text()}{good_row}\n#DATE=EXCEL\n{excel_row}\n#DATE=JD\n{excel_row}\n"
