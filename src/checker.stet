@@ -60,6 +60,11 @@ pub fn Checker.check_line(edit self, bytes: [u8]) -> CheckedLine {
   claim @tally.limits == old @tally.limits + if is_limit { 1 } else { 0 }
   claim @tally.measurements == old @tally.measurements + if is_measured { 1 } else { 0 }
 
+  // A row isn't lost in a # line without a warning, which comes after the line's other problems.
+  claim if written.starts_with("#") and seems_to_hold_row(written, @header) {
+    result.problems.last()?.severity == :warning
+  }
+
   // Only a # line changes what was declared, such as the delimiter.
   claim if written.strip_prefix("#") is some(text) {
     @header.follows(old @header, text)
@@ -144,6 +149,17 @@ spec fn Checker.may_be_followed_by(self, bytes: [u8]) -> Bool {
 
   // What the header lacks is only reported at the first row.
   (@tally.rows > 0 or @header.is_complete()) and is_valid_row(line, @header)
+}
+
+// A line of 15 fields is left out, since it may have been commented out on purpose. One that begins
+// like a parameter wasn't.
+spec fn seems_to_hold_row(line: Str, header: Header) -> Bool {
+  opaque
+  declared = header.delimiter else return false
+  parts = line.bytes.parts(declared)
+  parts.size >= 10
+    and (any at in 1..parts.size { parts[at].any(byte => byte is '0'..='9') })
+    and (parts.size != 15 or parts[0].has('='))
 }
 
 // `header` is what the lines above the row have declared.

@@ -78,6 +78,45 @@ test "a row that names no star is never passed over in silence" (choices: List<u
   expect is_star or not judged(above, row.replace("11.235", "#N/A")).0.is_empty()
 }
 
+// Returns the problems of a line that follows a #DELIM line, or none if that was refused. The line
+// is given with commas, which become the delimiter.
+fn problems_under(declared: Str, line: Str) -> List<Text>? {
+  var checker = Checker(Clock.now())
+  _ = checker.check_line("#DELIM={declared}")
+  separator = try checker.header.delimiter
+  described(checker.check_line(line.replace(",", "{Char(separator)}")).problems)
+}
+
+fn all_declarations() -> List<Text> {
+  List.filled_by(256, code => "{Char(u8(code))}") + ["comma", "tab"]
+}
+
+test "under every delimiter that's accepted, a row that's swallowed by a # line gets a warning" {
+  // These have no letters, since the delimiter may be one.
+  rest = ",2450702.1234,11.235,0.003,,,,105,10.593,110,11.090,1.561,,16382,"
+  headings = Field.all.map(field => field.heading).join(",")
+  start = each("#N/A", "#REF!", "#VALUE!", "#DIV/0!", "#NAME?", "#{headings}1", "#SOFTWARE=x1")
+  line = start + rest + each("", "1,2")
+  expect all_declarations().filter(declared => problems_under(declared, line) == []) == []
+}
+
+test "a # line seems to hold a row by its count of fields, an = and a digit" {
+  (first, count) = (each("#Night 2", "# zero=2"), each(1..=31))
+  digit_at = each(0, 1, count - 1) % count
+  others = List.filled_by(count, at => if at == digit_at { "x7" } else { "x=" })[1..]
+  line = first + others.map(field => ",{field}").join("")
+  is_deliberate = count == 15 and first == "#Night 2"
+  doubt = "warning: the line seems to hold a row, but its # keeps that from being checked"
+  expect problems_under(each(",", "!", "tab"), line)
+    == if count >= 10 and digit_at > 0 and not is_deliberate { [doubt] } else { [] }
+}
+
+test "a # line isn't split on a guessed delimiter" {
+  var checker = Checker(Clock.now())
+  for line in each("", "#DELIM=;", "#DELIM=,\n#DELIM=").lines() { _ = checker.check_line(line) }
+  expect checker.check_line("#SOFTWARE=x{good_row}").problems.is_empty()
+}
+
 test "headings, rules and rows that were commented out are plain comments" {
   headings = Field.all.map(field => field.heading).join(",")
   comment = each(headings, good_row, " {good_row}", ",".repeat(14), "---,".repeat(14), "N/A")
@@ -126,9 +165,9 @@ fn breaks_limit(declared: Str, digits: Str) -> Bool {
 }
 
 test "under every delimiter that's accepted, a limit can be written and is kept" {
-  declarations = List.filled_by(256, code => "{Char(u8(code))}") + ["comma", "tab"]
   limits = ["14.5", "+14.5", "-0.5", "01234.56789"]
-  expect declarations.filter(declared => limits.any(digits => breaks_limit(declared, digits))) == []
+  expect all_declarations().filter(declared => limits.any(digits => breaks_limit(declared, digits)))
+    == []
 }
 
 test "no field that holds a number lets a failed measurement pass in silence" {
