@@ -27,6 +27,8 @@
 14. `--range` only adds its own lines. It never changes another line, or whether my report passes.
 15. A range's brightest is never fainter than its faintest, and each comes from the line that it
     names.
+16. A # line that seems to hold a row, by the rule in README.md, always gets a warning, under every
+    accepted delimiter.
 
 ## Other rules
 - Keywords, filter codes and `na` may be in any case, and spaces around a field or value are ignored.
@@ -38,6 +40,8 @@
 - A header that a spreadsheet has padded, as in `#DATE=JD,,,,`, is an error.
 - Without a valid #DELIM, each row is an error. Without a valid #DATE, dates go unchecked, and the
   report fails for its header.
+- Without a valid #DELIM, no # line seems to hold a row. That includes a #DELIM line that a row has
+  run into, which is an error and leaves no delimiter.
 - A name, in NAME, FILT, CNAME, KNAME or CHART, is missing if it has no ASCII letter or digit, or is
   a placeholder: na, nan, nil, none, null, unknown, undefined, missing, INDEF or ENSEMBLE. Marks and
   spaces, as in `#N/A` or `N.A.`, don't make one a name.

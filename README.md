@@ -25,13 +25,30 @@ A CNAME or KNAME that equals NAME, ignoring case, counts as naming no star.
 | Part | Errors | Warnings |
 |-|-|-|
 | Header | #TYPE, #OBSCODE, #SOFTWARE, #DELIM or #DATE is missing or invalid; #OBSTYPE isn't CCD, DSLR or PEP | An unknown parameter; a late or repeated one, except #OBSCODE and #DATE |
-| Rows | There are none; a row doesn't have 15 fields when split on #DELIM, which is `comma`, `tab` or a visible character other than `#`, `<`, `.`, `+`, `-` or a digit | A field is too long; an optional one is empty instead of `na`; a NAME such as `#N/A` has made the row a comment |
+| Rows | There are none; a row doesn't have 15 fields when split on #DELIM, which is `comma`, `tab` or a visible character other than `#`, `<`, `.`, `+`, `-` or a digit | A field is too long; an optional one is empty instead of `na`; a # line seems to hold a row |
 | MAG | It isn't a number, or `<` and a number | It has no decimal point, or is outside -5 to 25 |
 | Ensemble row (CNAME is ENSEMBLE) | It has a CMAG; KNAME names no star; KMAG isn't a number | MTYPE is DIF; KMAG is outside -50 to 50, like the 99.999 of a failed measurement |
 | Single-star row | CNAME names no star, or contains ENSEMBLE, as `ENSEMBLE 5` does; CMAG or KMAG isn't a number or `na` | CMAG, KNAME or KMAG is missing; KNAME equals CNAME; CMAG or KMAG is outside -50 to 50 |
 | DATE | It doesn't fit #DATE, which is JD, HJD or EXCEL | It's in the future or before 1900, or has no fraction of a day |
 | Other fields | NAME or FILT is missing; TRANS isn't YES or NO; MTYPE isn't STD, DIF or ABS; MERR or AMASS isn't a number or `na`; MERR is negative | An unknown filter, or O without NOTES; ABS; MERR is 0 or above 1; AMASS is outside 1 to 40; CHART is missing |
 | Any line | ASCII control characters other than tab, as in UTF-16 | It's blank, or isn't ASCII |
+
+## Rows that are lost in a # line
+A line that begins with # is never checked as a row. That hides an observation if its NAME is a
+spreadsheet's `#N/A` or `#REF!`, or if it has run into the headings or a parameter for want of a line
+break. So a # line is split on the declared delimiter too, and gets one of these after its other
+problems:
+
+    line 7: warning: the line looks like a row whose NAME is "#N/A", but its # makes it a comment
+    line 8: warning: the line seems to hold a row, but its # keeps that from being checked
+
+The first is for a line of exactly 15 fields that has a digit, and whose first field names no star.
+Any other line gets the second if it has ten or more fields, with a digit after the first field.
+
+The exception is a line of exactly 15 fields whose first has no `=`, which is taken for a row that
+you commented out on purpose. **So a whole row whose NAME is `#NV` still looks deliberate,** and gets
+no warning. Nor does a whole row that has run into a comment such as `# clouds`, or any line above
+#DELIM.
 
 ## Comparing the rows
 `--compare` also finds rows that were pasted in twice, and frames in which the check star jumped. It
@@ -93,7 +110,7 @@ This isn't AAVSO's own validator, and a report that passes may still be refused.
 - Nothing is looked up, so star names, AUIDs, observer codes and charts needn't exist.
 - Only the placeholders that NOTES.md lists are refused, so `TBD`, `0`, `-999` and a German
   spreadsheet's `#NV` pass as names.
-- A row whose NAME is `#N/A` or `#REF!` is a comment, as the format says. It gets a warning and
+- A row that's lost in a # line is a comment, as the format says, or part of a parameter. Its warning
   doesn't fail the report, so that observation is left out unless you mend it.
 - A misspelling of ENSEMBLE, such as `ENSAMBLE`, is taken as one star's name, so its row escapes the
   ensemble rules.
@@ -128,6 +145,8 @@ can pass with such an observation left out.
   ignoring case, passes only if it keeps the ensemble rules.
 - **The variable.** A row never passes if its comparison star, or its ensemble's check star, has the
   variable's NAME, ignoring case.
+- **Lost rows.** Under any delimiter, a # line gets a warning as its last problem if it has ten or
+  more fields and a digit after the first, unless it has exactly 15 and the first has no `=`.
 - **Line numbers.** Every problem that's found in a line by itself is printed, with that line's
   number.
 - **The terminal.** No problem's message holds an ASCII control character, such as an escape,
@@ -150,7 +169,8 @@ Where the proofs stop, these are only tested:
   plain models.
 - That no accepted delimiter takes a limit apart. Each one is tried.
 - Reading the input and handing each of its lines to the checker, and reading the command line.
-- Which doubts get a warning, including a row that has become a comment.
+- Which other doubts get a warning, including a row of 15 fields whose NAME is `#N/A`. Also which
+  warning a lost row gets, and that a plain comment gets none.
 - How a problem is worded, including its "error" or "warning" label.
 - Printing the summary's counts and the problems at the end of a report.
 - That a report's text can't control the terminal through `--rows` or the line of a series or a

@@ -8,8 +8,11 @@ import ./magnitude
 import ./names { is_name }
 import ./problem { Finding, Problem, error, has_error, quoted, warning }
 import ./reading { Reading }
-import ./row { Row }
+import ./row { Row, field_count }
 import ./tally { Tally }
+
+// A # line with fewer fields than this isn't taken for a row.
+const min_lost_row_fields = 10
 
 pub type Checker { now: Moment, pub readonly header: Header, pub readonly tally: Tally }
   // A report can't pass with a row that wasn't read.
@@ -131,14 +134,28 @@ fn date_problems(row: Row, header: Header, now: Moment) -> List<Problem> {
   date.problems(row.get(:date), format, now)
 }
 
-// A spreadsheet's #N/A or #REF! in NAME turns its row into a comment. A row that was commented out
-// on purpose still names its star, and a ruled line has no digits.
-fn lost_row_doubt(comment: Str, header: Header) -> Text? {
-  row = Row.split(comment, try header.delimiter) catch _ { return none }
-  name = row.get(:star)
-  if is_name(name) or not comment.bytes.any(byte => byte.is_digit()) { return none }
-  "the line looks like a row whose NAME is {quoted(name)}, but its # makes it a comment"
+// A row becomes part of a # line if its NAME is a spreadsheet's #N/A or #REF!, or if the line break
+// before it is lost. Headings and ruled lines have no digits.
+fn lost_row_doubt(line: Str, header: Header) -> Text? {
+  claim if seems_to_hold_row(line, header) { result is not none }
+
+  parts = line.split(try header.delimiter).list()
+  if parts.size < min_lost_row_fields { return none }
+  if parts.size == field_count {
+    name = parts[0].trim()
+    if not is_name(name) and has_digit(line) {
+      return "the line looks like a row whose NAME is {quoted(name)}, but its # makes it a comment"
+    }
+
+    // A row that was commented out on purpose is whole, and doesn't begin like a parameter.
+    if not parts[0].has('=') { return none }
+  }
+
+  if not parts[1..].any(has_digit) { return none }
+  "the line seems to hold a row, but its # keeps that from being checked"
 }
+
+fn has_digit(text: Str) -> Bool { text.bytes.any(byte => byte.is_digit()) }
 
 // The rules for a line, for the claims.
 spec fn Checker.may_be_followed_by(self, bytes: [u8]) -> Bool {
