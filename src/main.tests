@@ -736,6 +736,52 @@ test "--range counts a limit, and never shows it as a measurement" with scenario
   })
 }
 
+test "--range doesn't let a limit hide a mistyped MAG" with scenarios {
+  rows = """
+    U GEM,2460702.10,14.1,0.003,V,NO,STD,105,10.593,110,11.090,1.561,na,X16382L,na
+    U GEM,2460702.11,<13.0,0.003,V,NO,STD,105,10.593,110,11.090,1.561,na,X16382L,na
+    U GEM,2460702.12,13.235,0.003,V,NO,STD,105,10.593,110,11.090,1.561,na,X16382L,na
+    U GEM,2460702.13,14.3,0.003,V,NO,STD,105,10.593,110,11.090,1.561,na,X16382L,na
+    Z CAM,2460702.14,<14.5,0.003,V,NO,STD,105,10.593,110,11.090,1.561,na,X16382L,na
+    Z CAM,2460702.15,<13.5,0.003,V,NO,STD,105,10.593,110,11.090,1.561,na,X16382L,na
+    """
+  stdout = """
+    range of "U GEM" in "V": 3 rows, brightest 13.235 on line 8, faintest 14.300 on line 9, span 1.065; also 1 limit, from <13.000 on line 7 to <13.000 on line 7
+    range of "Z CAM" in "V": no measurements; 2 limits, from <13.500 on line 11 to <14.500 on line 10
+    6 rows: 3 measurements, 3 fainter-than limits
+    Passed: 0 errors, 0 warnings
+
+    """
+  with_tool(() => {
+    expect run_command("--range", input: header_text() + rows) == CommandResult { stdout }
+  })
+}
+
+test "--range counts, rounds and orders limits as it does measurements" with scenarios {
+  rows = """
+    u Gem,2460702.10,<14.5,0.003,V,NO,STD,105,10.593,110,11.090,1.561,na,X16382L,na
+    SS CYG,2460702.11,11.2,0.003,V,NO,STD,105,10.593,110,11.090,1.561,na,X16382L,na
+    U GEM,2460702.12,14.5,0.003,V,NO,STD,105,10.593,110,11.090,1.561,na,X16382L,na
+    U GEM,2460702.13,<14.4995,0.003,V,NO,STD,105,10.593,110,11.090,1.561,na,X16382L,na
+    U GEM,2460702.14,<99.9,0.003,V,NO,STD,105,10.593,110,11.090,1.561,na,X16382L,na
+    SS CYG,2460702.15,14.235,0.003,V,NO,STD,105,10.593,110,11.090,1.561,na,X16382L,na
+    SS CYG,2460702.16,< 14.5,0.003,V,NO,STD,105,10.593,110,11.090,1.561,na,X16382L,na
+    Z CAM,2460702.17,<13.0,0.003,V,NO,STD,105,10.593,110,11.090,1.561,na,X16382L,na
+    """
+  stdout = """
+    line 10: warning: MAG "<99.9" is outside the likely range of -5 to 25
+    range of "u Gem" in "V": 1 row, brightest 14.500 on line 8, faintest 14.500 on line 8, span 0.000; also 2 limits, from <14.500 on line 6 to <14.500 on line 6
+    range of "SS CYG" in "V": 2 rows, brightest 11.200 on line 7, faintest 14.235 on line 11, span 3.035; also 1 limit, from <14.500 on line 12 to <14.500 on line 12
+    range of "Z CAM" in "V": no measurements; 1 limit, from <13.000 on line 13 to <13.000 on line 13
+    8 rows: 3 measurements, 5 fainter-than limits
+    Passed: 0 errors, 1 warning
+
+    """
+  with_tool(() => {
+    expect run_command("--range", input: header_text() + rows) == CommandResult { stdout }
+  })
+}
+
 // The model: reports are built from these choices, and judged by the spec's words alone.
 table Separator | declared: Str | text: Str {
   comma         | ","           | ","
