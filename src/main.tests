@@ -1101,6 +1101,13 @@ fn add_sighting(edit report: Text, edit rng: random.Rng) -> Sighting? {
 
 fn Sighting.shown(self) -> Text { "{@mark}{figure(@value)} on line {@line}" }
 
+fn lowest_and_highest(sightings: [Sighting]) -> (Sighting, Sighting) {
+  (
+    sightings.sorted_by(it => (it.value, it.line))[0],
+    sightings.sorted_by(it => (-it.value, it.line))[0],
+  )
+}
+
 fn modeled_ranges(sightings: [Sighting]) -> List<Text> {
   var lines = List<Text>()
   for first in sightings {
@@ -1109,15 +1116,25 @@ fn modeled_ranges(sightings: [Sighting]) -> List<Text> {
     })
 
     if group[0].line != first.line { continue }
-    brightest = group.sorted_by(it => (it.value, it.line))[0]
-    faintest = group.sorted_by(it => (-it.value, it.line))[0]
-    var span = figure(faintest.value - brightest.value)
-    if faintest.mark == "<" { span = "at least {span}" }
-    if brightest.mark == "<" { span = "unknown" }
-    names = "\"{first.star.text}\" in \"{first.filter.text}\""
-    rows = if group.size == 1 { "1 row" } else { "{group.size} rows" }
-    ends = "brightest {brightest.shown()}, faintest {faintest.shown()}"
-    lines.push("range of {names}: {rows}, {ends}, span {span}")
+    (measured, limits) = (group.filter(it => it.mark == ""), group.filter(it => it.mark == "<"))
+    var line = "range of \"{first.star.text}\" in \"{first.filter.text}\": "
+    if measured.is_empty() {
+      line += "no measurements"
+    } else {
+      (brightest, faintest) = lowest_and_highest(measured)
+      line += if measured.size == 1 { "1 row" } else { "{measured.size} rows" }
+      line += ", brightest {brightest.shown()}, faintest {faintest.shown()}"
+      line += ", span {figure(faintest.value - brightest.value)}"
+    }
+
+    if not limits.is_empty() {
+      (lowest, highest) = lowest_and_highest(limits)
+      line += if measured.is_empty() { "; " } else { "; also " }
+      line += if limits.size == 1 { "1 limit" } else { "{limits.size} limits" }
+      line += ", from {lowest.shown()} to {highest.shown()}"
+    }
+
+    lines.push(line)
   }
 
   lines

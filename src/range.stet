@@ -14,12 +14,18 @@ pub type Range {
   // The brightest is never fainter than the faintest.
   claim @brightest.value <= @faintest.value
 
+  // Both were measured.
+  claim not @brightest.is_limit and not @faintest.is_limit
+
 pub fn Range.new(take title: Text, first: Point) -> Range {
   Range { title, rows: 1, brightest: first, faintest: first }
 }
 
 // Of equal points, the earlier one stays.
 pub fn Range.add(edit self, point: Point) {
+  // A limit never changes the brightest or the faintest, and so never the span.
+  claim if point.is_limit { @brightest == old @brightest and @faintest == old @faintest }
+
   // No row is left outside its range.
   claim @brightest.value.units == min(old @brightest.value.units, point.value.units)
   claim @faintest.value.units == max(old @faintest.value.units, point.value.units)
