@@ -1,12 +1,5 @@
 # Notes
 
-## Open question
-- **How should `--range` show a fainter-than limit?** Its ticket counts such a row, but never
-  mentions limits, and `faintest 14.500` for `<14.5` would break rule 2. So a limit counts, and is
-  ranked by its number, as the ticket says, but keeps its `<` when it's an end of the range. The span
-  is then `at least` the difference if only the faintest is a limit, and `unknown` if the brightest
-  is. Would you rather have the ends taken from measurements alone?
-
 ## Rules that must always hold
 1. My rows are split on the delimiter that I declared, and never on a guessed one.
 2. A magnitude such as `<14.5` is accepted, and stays a limit. It never becomes a measurement.
@@ -29,6 +22,7 @@
     names.
 16. A # line that seems to hold a row, by the rule in README.md, always gets a warning, under every
     accepted delimiter.
+17. A limit never changes a range's brightest, faintest or span, and is never shown without its `<`.
 
 ## Other rules
 - Keywords, filter codes and `na` may be in any case, and spaces around a field or value are ignored.

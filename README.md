@@ -86,7 +86,8 @@ in the order of their first rows, just before the summary. It works with or with
 `--compare`, and changes no other line, nor whether the report passes.
 
     range of "SS CYG" in "V": 300 rows, brightest 1.235 on line 106, faintest 11.480 on line 12, span 10.245
-    range of "U GEM" in "V": 3 rows, brightest 11.200 on line 306, faintest <14.500 on line 308, span at least 3.300
+    range of "U GEM" in "V": 2 rows, brightest 14.100 on line 306, faintest 14.300 on line 308, span 0.200; also 1 limit, from <13.000 on line 307 to <13.000 on line 307
+    range of "Z CAM" in "V": no measurements; 2 limits, from <13.500 on line 310 to <14.500 on line 309
 
 - **Which rows.** A row counts unless its line has an error, or it's warned that its MAG is outside
   -5 to 25. A repeated row counts each time. Where no row counts, there's no line.
@@ -95,12 +96,12 @@ in the order of their first rows, just before the summary. It works with or with
 - **Figures.** Each MAG is first rounded to three decimals, with halves away from zero. The
   *brightest* is the lowest, the *faintest* is the highest, and the *span* is their difference. Of
   equal ones, the first line is named.
-- **Limits.** A limit counts, and is ranked by its number, but keeps its `<`. The star may have been
-  any amount fainter, so the span is `at least` the difference if only the faintest is a limit, and
-  `unknown` if the brightest is.
+- **Limits.** The count of rows, the brightest, the faintest and the span come from measurements
+  alone. Any limits follow, with their count, and their lowest and highest. They count, round and tie
+  by the same rules, and a limit that's a line's first row still gives it its names and its place.
 
 A million rows take 1 or 2 seconds. The option's memory grows only with the number of stars and
-filters, by about 200 bytes for each line that it prints.
+filters, by about 250 bytes for each line that it prints.
 
 ## What's left out
 This isn't AAVSO's own validator, and a report that passes may still be refused.
@@ -160,9 +161,11 @@ can pass with such an observation left out.
   methods. Fewer than half of a series' rows are outliers. Given a series' check values, its median
   and scatter are worked out as described above.
 - **`--range`.** It can't change the verdict or hide a line's problem. A line with an error doesn't
-  count. A range's brightest is never a higher number than its faintest. Each is the rounded MAG of
-  the line that it names, and has `<` exactly when that MAG is a limit. Both come from rows of one
-  star and filter.
+  count. A limit never changes a range's count of rows, brightest, faintest or span, and is never
+  shown without its `<`. The brightest is never a higher number than the faintest, and the span is
+  their difference. Each is the rounded MAG of the measurement on the line that it names. The lowest
+  and highest limits are in order too, and come from limits in the same way. All four come from rows
+  of one star and filter.
 
 Where the proofs stop, these are only tested:
 - What counts as a number and as a date, which the proofs take as given. Both are compared with
@@ -181,7 +184,7 @@ Where the proofs stop, these are only tested:
   compared with a plain model's.
 - The rest of `--range`: that every other line stays exactly as it is, that the right rows count, and
   that none of them is brighter or fainter than the ends. Also the rounding, which line is named in
-  a tie, and that each range is printed, in order, with the right names, count and span. Its whole
+  a tie, and that each range is printed, in order, with the right names and counts. Its whole
   output is compared with a plain model's too.
 
 The tests also compare generated reports with a simple model, damage reports at random, and run

@@ -725,7 +725,7 @@ test "--range prints no line without a row" with scenarios {
 test "--range counts a limit, and never shows it as a measurement" with scenarios {
   rows = ["11.2", "<12.0", "< 14.5"].map(text => good_row.replace("11.235", text))
   stdout = """
-    range of "SS CYG" in "V": 3 rows, brightest 11.200 on line 6, faintest <14.500 on line 8, span at least 3.300
+    range of "SS CYG" in "V": 1 row, brightest 11.200 on line 6, faintest 11.200 on line 6, span 0.000; also 2 limits, from <12.000 on line 7 to <14.500 on line 8
     3 rows: 1 measurement, 2 fainter-than limits
     Passed: 0 errors, 0 warnings
 

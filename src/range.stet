@@ -1,58 +1,89 @@
-// The brightest and faintest of one star's rows in one filter.
+// The brightest and faintest of one star's measurements in one filter, and its limits.
 import ./magnitude { LikelyValue }
 
 // What one line says of the star's brightness.
 pub data Point { line: Int, value: LikelyValue, is_limit: Bool }
 
-// The title has the names as the first row wrote them.
-pub type Range {
-  title: Text,
-  pub readonly rows: Size,
-  pub readonly brightest: Point,
-  pub readonly faintest: Point,
+// How many points there were, and their ends. A lower value is brighter.
+pub type Extent {
+  pub readonly count: Size,
+  pub readonly lowest: Point,
+  pub readonly highest: Point,
 }
   // The brightest is never fainter than the faintest.
-  claim @brightest.value <= @faintest.value
+  claim @lowest.value <= @highest.value
 
-  // Both were measured.
-  claim not @brightest.is_limit and not @faintest.is_limit
+// The title has the names as the first row wrote them. The star may have been any amount fainter
+// than a limit, so limits are kept apart.
+pub type Range { title: Text, pub readonly measurements: Extent?, pub readonly limits: Extent? }
+  claim if @measurements is some(ends) { not ends.lowest.is_limit and not ends.highest.is_limit }
+  claim if @limits is some(ends) { ends.lowest.is_limit and ends.highest.is_limit }
 
 pub fn Range.new(take title: Text, first: Point) -> Range {
-  Range { title, rows: 1, brightest: first, faintest: first }
+  var range = Range { title, measurements: none, limits: none }
+  range.add(first)
+  range
+}
+
+pub fn Range.add(edit self, point: Point) {
+  // A limit never changes the brightest or the faintest, and so never the span.
+  claim if point.is_limit { @measurements == old @measurements } else { @limits == old @limits }
+
+  // No row is left outside its range.
+  claim (if point.is_limit { @limits } else { @measurements }) is some(ends)
+    and ends.lowest.value <= point.value <= ends.highest.value
+
+  edit own_kind = if point.is_limit { @limits } else { @measurements }
+  if edit own_kind is some(extent) {
+    extent.add(point)
+  } else {
+    own_kind = Extent { count: 1, lowest: point, highest: point }
+  }
 }
 
 // Of equal points, the earlier one stays.
-pub fn Range.add(edit self, point: Point) {
-  // A limit never changes the brightest or the faintest, and so never the span.
-  claim if point.is_limit { @brightest == old @brightest and @faintest == old @faintest }
+fn Extent.add(edit self, point: Point) {
+  claim @lowest.value.units == min(old @lowest.value.units, point.value.units)
+  claim @highest.value.units == max(old @highest.value.units, point.value.units)
 
-  // No row is left outside its range.
-  claim @brightest.value.units == min(old @brightest.value.units, point.value.units)
-  claim @faintest.value.units == max(old @faintest.value.units, point.value.units)
-
-  @rows += 1
-  if point.value < @brightest.value { @brightest = point }
-  if point.value > @faintest.value { @faintest = point }
+  @count += 1
+  if point.value < @lowest.value { @lowest = point }
+  if point.value > @highest.value { @highest = point }
 }
 
 pub fn Range.describe(self) -> Text {
   // Each end is shown with its own line, and a limit as a limit.
-  spec bright = "{if @brightest.is_limit { "<" } else { "" }}{@brightest.value}"
-  spec faint = "{if @faintest.is_limit { "<" } else { "" }}{@faintest.value}"
-  claim result.starts_with(
-    "range of {@title}: {@rows.with_noun("row")}, "
-      + "brightest {bright} on line {@brightest.line}, faintest {faint} on line {@faintest.line},"
-  )
+  claim if @measurements is some(ends) {
+    result.starts_with(
+      "range of {@title}: {ends.count.with_noun("row")}, "
+        + "brightest {ends.lowest.value} on line {ends.lowest.line}, "
+        + "faintest {ends.highest.value} on line {ends.highest.line}, "
+        + "span {ends.highest.value - ends.lowest.value}"
+    )
+  } else {
+    result.starts_with("range of {@title}: no measurements")
+  }
 
-  ends = "brightest {@brightest.describe()}, faintest {@faintest.describe()}"
-  "range of {@title}: {@rows.with_noun("row")}, {ends}, span {@describe_span()}"
+  claim if @limits is some(ends) {
+    result.ends_with(
+      "{ends.count.with_noun("limit")}, from <{ends.lowest.value} on line {ends.lowest.line} "
+        + "to <{ends.highest.value} on line {ends.highest.line}"
+    )
+  }
+
+  measured = if @measurements is some(ends) { ends.as_measurements() } else { "no measurements" }
+  limits = @limits else return "range of {@title}: {measured}"
+  also = if @measurements is none { "" } else { "also " }
+  "range of {@title}: {measured}; {also}{limits.as_limits()}"
 }
 
-// The star may have been any amount fainter than a limit, so only two measurements give a span.
-fn Range.describe_span(self) -> Text {
-  if @brightest.is_limit { return "unknown" }
-  difference = @faintest.value - @brightest.value
-  if @faintest.is_limit { "at least {difference}" } else { "{difference}" }
+fn Extent.as_measurements(self) -> Text {
+  ends = "brightest {@lowest.describe()}, faintest {@highest.describe()}"
+  "{@count.with_noun("row")}, {ends}, span {@highest.value - @lowest.value}"
+}
+
+fn Extent.as_limits(self) -> Text {
+  "{@count.with_noun("limit")}, from {@lowest.describe()} to {@highest.describe()}"
 }
 
 fn Point.describe(self) -> Text {

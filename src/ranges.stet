@@ -4,7 +4,7 @@ import ./header { Header }
 import ./identity { Target }
 import ./number
 import ./problem { has_error, quoted }
-import ./range { Point, Range }
+import ./range { Extent, Point, Range }
 import ./row { Row }
 
 // The ranges are in the order of their first rows.
@@ -21,12 +21,17 @@ pub fn Ranges.add_line(edit self, line: Int, bytes: [u8], checked: CheckedLine, 
   // A line with an error doesn't count.
   claim if has_error(checked.problems) { identical(self, old self) }
 
+  // A limit never changes any range's count of rows, brightest, faintest or span.
+  claim if checked.reading?.brightness is some(:fainter_than(_)) {
+    every key, now in @by_target { now.measurements == (old @by_target).get(key)?.measurements }
+  }
+
   // Each end of each range stays as it was, or comes from this line, which has its star and filter.
   claim every key, now in @by_target {
     was = (old @by_target).get(key)
     is_own = header.delimiter is some(declared) and key.is_named_in(bytes, declared)
-    (was?.brightest == now.brightest or (is_own and comes_from(now.brightest, line, checked)))
-      and (was?.faintest == now.faintest or (is_own and comes_from(now.faintest, line, checked)))
+    ends_follow(now.measurements, was?.measurements, is_own, line, checked)
+      and ends_follow(now.limits, was?.limits, is_own, line, checked)
   }
 
   point = point_of(line, checked) else return
@@ -52,7 +57,20 @@ fn title_of(bytes: [u8], separator: Ascii) -> Text {
   "{quoted(row.get(:star))} in {quoted(row.get(:filter))}"
 }
 
-// For the claims: the point has the line's number and its rounded MAG, and is a limit if that is.
+// For the claims: each end is as it was, or else comes from the line, if that's the range's own.
+spec fn ends_follow(
+  now: Extent?,
+  was: Extent?,
+  is_own: Bool,
+  line: Int,
+  checked: CheckedLine,
+) -> Bool {
+  ends = now else return was is none
+  (was?.lowest == ends.lowest or (is_own and comes_from(ends.lowest, line, checked)))
+    and (was?.highest == ends.highest or (is_own and comes_from(ends.highest, line, checked)))
+}
+
+// The point has the line's number and its rounded MAG, and is a limit if that is.
 spec fn comes_from(point: Point, line: Int, checked: CheckedLine) -> Bool {
   reading = checked.reading else return false
   point.line == line and match reading.brightness {

@@ -11,7 +11,9 @@ fn ranges_in(report: [u8]) -> List<Range> {
   ranges.by_target.values()
 }
 
-fn counts_in(report: [u8]) -> List<Int> { ranges_in(report).map(range => Int(range.rows)) }
+fn counts_in(report: [u8]) -> List<Int> {
+  ranges_in(report).map(range => Int(range.measurements?.count else 0))
+}
 
 test "a range goes on under another delimiter" {
   expect counts_in("{header_text()}{good_row}\n#DELIM=;\n{good_row.replace(",", ";")}") == [2]

@@ -47,3 +47,6 @@ million_rows 1 1 | expect 0 'Passed: 0 errors, 1,000,000 warnings' --compare
 ends='brightest 1.000 on line 6, faintest 2.000 on line 999506'
 million_rows 1 i | expect 0 "1,000,000 rows, $ends, span 1.000" --range
 million_rows i i | expect 0 '"V999999" in "V": 1 row, brightest 2.000 on line 1000005' --range
+
+limits='500,000 limits, from <1.000 on line 6 to <2.000 on line 999506'
+million_rows 1 i | sed '/[02468],na,V,/s/,1\./,<1./' | expect 0 "span 1.000; also $limits" --range
