@@ -277,6 +277,30 @@ test "a row that has run into a # line is pointed out, after that line's other p
   })
 }
 
+test "an unknown parameter is pointed out, even with a digit, _ or - in its name" with scenarios {
+  rows = """
+    SS CYG,2460702.1234,11.235,0.003,V,NO,STD,105,10.593,110,11.090,1.561,na,X16382L,na
+    #OBS_CODE=TST02
+    #OBS-TYPE=DSLR
+    #obscode2 = A
+    #2+2=4
+    #air mass=1.5
+    #-----=-----
+    # DATE_FORMAT=HJD
+    """
+  stdout = """
+    line 7: warning: "OBS_CODE" isn't a known parameter, so the line is taken as a comment
+    line 8: warning: "OBS-TYPE" isn't a known parameter, so the line is taken as a comment
+    line 9: warning: "obscode2" isn't a known parameter, so the line is taken as a comment
+    1 row: 1 measurement, 0 fainter-than limits
+    Passed: 0 errors, 3 warnings
+
+    """
+  with_tool(() => {
+    expect run_command("", input: header_text() + rows) == CommandResult { stdout }
+  })
+}
+
 test "a #DATE line governs the rows below it" with scenarios {
   excel_row = good_row.replace("2450702.1234", "9/10/1997 2:57:42 PM")
   report = "{header_text()}{good_row}\n#DATE=EXCEL\n{excel_row}\n#DATE=JD\n{excel_row}\n"
