@@ -49,6 +49,28 @@ test "comments declare nothing" {
 expect described(problems_at_top("OBSTYP=DSLR"))
   == [`warning: "OBSTYP" isn't a known parameter, so the line is taken as a comment`]
 
+const ascii_letters = "ABCDEFGHIJKLMNOPQRSTUVWXYZabcdefghijklmnopqrstuvwxyz"
+const name_chars = ascii_letters + "0123456789_-"
+
+test "a parameter with a stray character after its first letter is never passed over in silence" {
+  key = each(Parameter.all).key
+  at = each(1..=key.size)
+  for char in name_chars.chars {
+    name = "{key[..at]}{char}{key[at..]}"
+    expect described(problems_at_top("{name}=1"))
+      == ["warning: \"{name}\" isn't a known parameter, so the line is taken as a comment"]
+  }
+}
+
+test "each character is tried at the start of an unknown name, and inside it" {
+  for code in 0..256 {
+    char = "{Char(u8(code))}"
+    if char == "=" { continue }
+    expect problems_at_top("{char}x =1").size == Int(ascii_letters.contains(char))
+    expect problems_at_top("x{char}x =1").size == Int(name_chars.contains(char))
+  }
+}
+
 test "every parameter but OBSTYPE is required" {
   var header = Header()
   expect header.missing_parameters().size == 5
