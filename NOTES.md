@@ -28,6 +28,8 @@
 - Keywords, filter codes and `na` may be in any case, and spaces around a field or value are ignored.
 - There's no quoting: a delimiter inside NOTES, or at the end of a row, makes an extra field.
 - A parameter's name comes right after a # in the first column. `# DELIM=;` is a comment.
+- An unknown parameter gets its warning if its name begins with an ASCII letter, and has only ASCII
+  letters, digits, `_` and `-`. Others, such as `#2+2=4` and `#air mass=1.5`, are plain comments.
 - #DELIM and #DATE govern the rows below them, even when they're late or repeated.
 - A delimiter can't be a space or #, or a character that magnitudes are written with: `<`, `.`, `+`,
   `-` or a digit. A tab has to be declared by the word `tab`. `|` is accepted.

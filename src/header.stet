@@ -63,8 +63,13 @@ fn parameter_named(key: Str) -> Parameter? {
 
 // A comment may have an = in it, but one word right after the # could be a mistyped parameter.
 fn unknown_key_problems(key: Str) -> List<Problem> {
-  if key.is_empty() or not key.bytes.all(byte => byte.is_letter()) { return [] }
+  if not is_word(key) { return [] }
   [warning("{quoted(key)} isn't a known parameter, so the line is taken as a comment")]
+}
+
+fn is_word(text: Str) -> Bool {
+  first = text.get(0) else return false
+  first.is_letter() and text.bytes.all(byte => byte.is_letter() or byte is '0'..='9' | '_' | '-')
 }
 
 fn Header.declare(edit self, parameter: Parameter, value: Str) -> List<Problem> {
