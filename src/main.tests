@@ -134,6 +134,27 @@ test "a near miss of ENSEMBLE is an error, but a misspelling is a star's name" w
   })
 }
 
+test "a KNAME that contains ENSEMBLE names no check star, and gives no check value" with scenarios {
+  rows = """
+    SS CYG,2460702.10,11.235,0.003,V,NO,STD,ENSEMBLE,na,ENSEMBLE 5,11.090,1.561,na,X16382L,na
+    SS CYG,2460702.11,11.235,0.003,V,NO,STD,105,10.593,my_ensemble,11.090,1.561,na,X16382L,na
+    SS CYG,2460702.12,11.235,0.003,V,NO,STD,105,10.593,my_ensemble,11.090,1.561,na,X16382L,na
+    SS CYG,2460702.13,11.235,0.003,V,NO,STD,ENSEMBLE,na,110,11.090,1.561,na,X16382L,na
+    """
+  stdout = """
+    line 6: error: KNAME must name a check star in an ensemble row, not "ENSEMBLE 5"
+    line 7: warning: KNAME names no check star, so nothing confirms this magnitude
+    line 8: warning: KNAME names no check star, so nothing confirms this magnitude
+    4 rows: 4 measurements, 0 fainter-than limits
+    Failed: 1 error, 2 warnings
+
+    """
+  with_tool(() => {
+    expect run_command("--compare", input: header_text() + rows)
+      == CommandResult { exit_code: 1, stdout }
+  })
+}
+
 test "the variable can't be its own comparison star, or its ensemble's check star" with scenarios {
   stars = [
     "SS CYG,10.593,110,11.090",
