@@ -36,6 +36,9 @@ pub fn problems(row: Row) -> List<Problem> {
     )
   }
 
+  // Nor with an ensemble as its own check star.
+  claim if is_ensemble and not has_error(result) { not mentions_ensemble(row.fields[9].trim()) }
+
   match method_of(row) {
     :ensemble => ensemble_problems(row)
     :single_star => single_star_problems(row)
@@ -147,7 +150,6 @@ pub spec fn follows_its_method(row: Row) -> Bool {
     keeps_ensemble_rules(row)
   } else {
     names_another_star(row, comparison_name)
-      and not mentions_ensemble(comparison_name)
       and (is_left_out(comparison_magnitude) or is_number(comparison_magnitude))
       and (is_left_out(check_magnitude) or is_number(check_magnitude))
   }
@@ -160,7 +162,9 @@ spec fn keeps_ensemble_rules(row: Row) -> Bool {
 }
 
 spec fn names_another_star(row: Row, text: Str) -> Bool {
-  is_valid_name(text) and not unicode.equals_no_case(text, row.fields[0].trim())
+  is_valid_name(text)
+    and not mentions_ensemble(text)
+    and not unicode.equals_no_case(text, row.fields[0].trim())
 }
 
 spec fn mentions_ensemble(text: Str) -> Bool { text.lower_ascii().contains("ensemble") }

@@ -94,6 +94,20 @@ test "a near miss of ENSEMBLE is otherwise judged like any CNAME that names no s
   expect judged("ENSEMBLE 5,{rest}", magnitude_type) == judged("na,{rest}", magnitude_type)
 }
 
+test "a KNAME with anything around ENSEMBLE is treated and worded as the word alone is" {
+  word = each("ENSEMBLE", "ensemble", "eNsEmBlE")
+  extra = each("5", "s", "of 5", "_", "é")
+  name = each(word + extra, extra + word, extra + word + extra, word + word)
+  stars = "{each("ENSEMBLE,na", "105,10.593")},KNAME,{each("11.090", "na")}"
+  for variable in ["SS CYG", name[..]] {
+    line = "{variable},2450702.1234,11.235,0.003,V,NO,STD,{stars},1.561,na,X16382L,na"
+    (near, alone) = (line.replace("KNAME", name), line.replace("KNAME", "ENSEMBLE"))
+    expect described(problems(Row.split(near, ',')))
+      == described(problems(Row.split(alone, ','))).map(it => it.replace("ENSEMBLE", name))
+    expect check_value(Row.split(near, ',')) is none
+  }
+}
+
 test "the variable counts as no star in each role, and any other star as one" {
   spellings = [["SS CYG", " ss Cyg "], ["SS CYG B"], ["105"], ["α Ori", "Α ORI"], ["β Ori"]]
   (first, second) = (each(0..spellings.size), each(0..spellings.size))
