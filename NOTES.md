@@ -23,6 +23,7 @@
 16. A # line that seems to hold a row, by the rule in README.md, always gets a warning, under every
     accepted delimiter.
 17. A limit never changes a range's brightest, faintest or span, and is never shown without its `<`.
+18. A row whose CNAME is ENSEMBLE never passes with a KNAME that contains ENSEMBLE.
 
 ## Other rules
 - Keywords, filter codes and `na` may be in any case, and spaces around a field or value are ignored.

@@ -20,7 +20,8 @@ can't be read or the command line is wrong. If its output can't be written, it e
 ## What it checks
 A row has 15 fields: NAME, DATE, MAG, MERR, FILT, TRANS, MTYPE, CNAME, CMAG, KNAME, KMAG, AMASS,
 GROUP, CHART and NOTES. CNAME and CMAG are the comparison star's, and KNAME and KMAG the check star's.
-A CNAME or KNAME that equals NAME, ignoring case, counts as naming no star.
+A CNAME or KNAME that equals NAME, or a KNAME that contains ENSEMBLE, counts as naming no star. Case
+is ignored in both.
 
 | Part | Errors | Warnings |
 |-|-|-|
@@ -143,7 +144,8 @@ can pass with such an observation left out.
 - **Methods.** A row is judged, and worded for `--rows`, by the method that its own CNAME gives.
   Apart from what `--compare` adds, its errors and warnings don't depend on the rows above it,
   except that the first row is also told what the header lacks. A row whose CNAME contains ENSEMBLE,
-  ignoring case, passes only if it keeps the ensemble rules.
+  ignoring case, passes only if it keeps the ensemble rules, and never with a KNAME that contains
+  ENSEMBLE.
 - **The variable.** A row never passes if its comparison star, or its ensemble's check star, has the
   variable's NAME, ignoring case.
 - **Lost rows.** Under any delimiter, a # line gets a warning as its last problem if it has ten or

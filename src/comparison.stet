@@ -53,7 +53,7 @@ fn ensemble_problems(row: Row) -> List<Problem> {
   }
 
   check_name = row.get(:check_name)
-  if not is_name(check_name) {
+  if not is_star_name(check_name) {
     found.push(error("KNAME must name a check star in an ensemble row, not {quoted(check_name)}"))
   } else if self_reference(row, :check_name) is some(message) {
     found.push(error(message))
@@ -73,7 +73,7 @@ fn ensemble_problems(row: Row) -> List<Problem> {
 fn single_star_problems(row: Row) -> List<Problem> {
   var found = List<Problem>()
   name = row.get(:comparison_name)
-  if name.lower_ascii().contains("ensemble") {
+  if contains_ensemble(name) {
     found.push(error("CNAME must be the word ENSEMBLE alone, not {quoted(name)}"))
   } else if not is_name(name) {
     found.push(error("CNAME must name the comparison star or say ENSEMBLE, not {quoted(name)}"))
@@ -91,7 +91,7 @@ fn single_star_problems(row: Row) -> List<Problem> {
 // A single-star row can do without a check star, so these are only doubts.
 fn check_star_doubt(row: Row) -> Text? {
   name = row.get(:check_name)
-  if not is_name(name) {
+  if not is_star_name(name) {
     "KNAME names no check star, so nothing confirms this magnitude"
   } else if self_reference(row, :check_name) is some(message) {
     message
@@ -102,6 +102,16 @@ fn check_star_doubt(row: Row) -> Text? {
   } else {
     none
   }
+}
+
+// A name such as ENSEMBLE 5 is a group's, and not one star's.
+fn is_star_name(text: Str) -> Bool { is_name(text) and not contains_ensemble(text) }
+
+// A chart's label or an AUID has no E, and so needn't be copied in lower case.
+fn contains_ensemble(text: Str) -> Bool {
+  claim result == mentions_ensemble(text)
+
+  (text.has('e') or text.has('E')) and text.lower_ascii().contains("ensemble")
 }
 
 // A star that's compared with itself measures nothing, and it can't confirm itself either.

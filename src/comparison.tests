@@ -133,7 +133,7 @@ test "one name for all three stars gets the messages that fit it best" {
     (
       "ENSEMBLE 5",
       `must be the word ENSEMBLE alone, not "ENSEMBLE 5"`,
-      `"ENSEMBLE 5" is the variable star itself`,
+      "names no check star, so nothing confirms this magnitude",
     ),
     (
       "nan",
