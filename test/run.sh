@@ -21,6 +21,19 @@ expect 1 'line 2: error: the line has a control character' bell.txt
 expect 2 'no such file or folder' missing.txt
 expect 0 usage --help
 
+# Usage: expect_lost ARGUMENT...
+expect_lost() {
+  code=0
+  "$PROGRAM" "$@" > /dev/full 2> err || code=$?
+  if [ "$code" != 101 ] || [ "$(cat err)" != "The program couldn't write its standard output." ]; then
+    echo "$*: expected exit code 101 and a message for lost output, but got $code and:"
+    cat err
+    exit 1
+  fi
+}
+
+expect_lost bell.txt
+
 # A season of time series, with one mistake in its last row.
 printf '#TYPE=EXTENDED\n#OBSCODE=TST01\n#SOFTWARE=Test\n#DELIM=,\n#DATE=JD\n' > large.txt
 row='SS CYG,2450702.1234,<14.5,na,V,NO,STD,ENSEMBLE,na,110,11.090,1.561,na,X16382L,na'
