@@ -130,6 +130,11 @@ fn print_ranges(ranges: Ranges) {
 }
 
 fn main() -> u8 {
+  // A verdict's exit code is only given once all that was printed has been written.
+  claim if result <= 1 {
+    after check_report(_) returned _ { Stdout.flush returned :done }
+  }
+
   claim if check_report returned true { result == 0 }
   claim if check_report returned false { result == 1 }
   claim if check_report failed _ { result == 2 }

@@ -21,19 +21,6 @@ expect 1 'line 2: error: the line has a control character' bell.txt
 expect 2 'no such file or folder' missing.txt
 expect 0 usage --help
 
-# Usage: expect_lost ARGUMENT...
-expect_lost() {
-  code=0
-  "$PROGRAM" "$@" > /dev/full 2> err || code=$?
-  if [ "$code" != 101 ] || [ "$(cat err)" != "The program couldn't write its standard output." ]; then
-    echo "$*: expected exit code 101 and a message for lost output, but got $code and:"
-    cat err
-    exit 1
-  fi
-}
-
-expect_lost bell.txt
-
 # A season of time series, with one mistake in its last row.
 printf '#TYPE=EXTENDED\n#OBSCODE=TST01\n#SOFTWARE=Test\n#DELIM=,\n#DATE=JD\n' > large.txt
 row='SS CYG,2450702.1234,<14.5,na,V,NO,STD,ENSEMBLE,na,110,11.090,1.561,na,X16382L,na'
@@ -41,6 +28,33 @@ awk -v row="$row" 'BEGIN { for (i = 0; i < 200000; i++) print row }' >> large.tx
 expect 0 '200,000 rows: 0 measurements, 200,000 fainter-than limits' large.txt
 echo "$row" | sed 's/,110,/,na,/' >> large.txt
 expect 1 'line 200006: error: KNAME must name a check star' < large.txt
+
+# Usage: expect_lost ARGUMENT... > OUTPUT_THAT_CAN'T_BE_WRITTEN
+expect_lost() {
+  code=0
+  "$PROGRAM" "$@" 2> err || code=$?
+  if [ "$code" != 101 ] || [ "$(cat err)" != "The program couldn't write its standard output." ]; then
+    echo "$*: expected exit code 101 and a message for lost output, but got $code and:" >&2
+    cat err >&2
+    exit 1
+  fi
+}
+
+# Lost output is reported whatever the verdict, and whether it's lost early or only at the end.
+head -n 6 large.txt > passing.txt
+: > empty.txt
+for report in passing.txt bell.txt empty.txt large.txt; do
+  expect_lost "$report" > /dev/full
+  expect_lost --rows --compare --range "$report" > /dev/full
+  expect_lost "$report" >&-
+done
+
+# A reader that has seen enough ends the program quietly.
+{ "$PROGRAM" --rows large.txt 2> err || echo $? > code; } | head -n 1 > out
+if [ "$(cat code)" != 141 ] || [ -s err ]; then
+  echo "expected a quiet exit code 141 after head, but got $(cat code err)"
+  exit 1
+fi
 
 # A million rows for --compare and --range. $1 and $2 are awk's expressions for row i's star and
 # time. Each row has a MAG of its own, and the check star jumps in the last one.
