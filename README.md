@@ -15,7 +15,8 @@ With no file, or `-`, it reads standard input. `--rows` also prints how each row
     line 9: "U GEM" was fainter than 14.5, compared with an ensemble
 
 It exits with 0 if the report passed, even with warnings, with 1 if it has errors, and with 2 if it
-can't be read or the command line is wrong. If its output can't be written, it exits with 101.
+can't be read or the command line is wrong. If its output can't be written, it says so on standard
+error and exits with 101, whether or not the report passed.
 
 ## What it checks
 A row has 15 fields: NAME, DATE, MAG, MERR, FILT, TRANS, MTYPE, CNAME, CMAG, KNAME, KMAG, AMASS,
@@ -157,7 +158,8 @@ can pass with such an observation left out.
 - **The verdict.** A report passes only if its header is whole and valid, it has a row, every row's
   magnitude was read, and no line got an error. It only fails for an error, and never for a warning.
   The last line begins with "Passed" exactly when it passes. The exit code is 0 for a pass, 1 for a
-  failure, and 2 if the report can't be read.
+  failure, and 2 if the report can't be read. But a pass or a failure only gets its code if the
+  system says that all the output was written. If not, the code is 101, or 141 for a closed pipe.
 - **`--compare`.** All that it finds is a warning, so it can't change the verdict. A line with an
   error takes no part. A series never mixes rows with different CNAMEs or KNAMEs, and so never mixes
   methods. Fewer than half of a series' rows are outliers. Given a series' check values, its median
@@ -177,6 +179,7 @@ Where the proofs stop, these are only tested:
 - Which other doubts get a warning, including a row of 15 fields whose NAME is `#N/A`. Also which
   warning a lost row gets, and that a plain comment gets none.
 - How a problem is worded, including its "error" or "warning" label.
+- That lost output gets its message, and that a closed pipe gets none.
 - Printing the summary's counts and the problems at the end of a report.
 - That a report's text can't control the terminal through `--rows` or the line of a series or a
   range, or by a control or a direction mark outside ASCII, and that a message cuts long text short.

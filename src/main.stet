@@ -1,6 +1,7 @@
 // starcheck [--rows] [--compare] [--range] [FILE]
 //
-// Exits with 0 if the report passed, 1 if it has errors, and 2 if it couldn't be read.
+// Exits with 0 if the report passed, 1 if it has errors, 2 if it couldn't be read, and 101 if the
+// output couldn't be written.
 must only panic explicitly
 
 import cli
@@ -135,11 +136,23 @@ fn main() -> u8 {
     after check_report(_) returned _ { Stdout.flush returned :done }
   }
 
-  claim if check_report returned true { result == 0 }
-  claim if check_report returned false { result == 1 }
+  claim every Stdout.flush returned outcome {
+    if outcome is :failed(reason) {
+      result == if reason is :closed { 141 } else { 101 }
+    }
+  }
+
+  claim after check_report(_) returned true { result == 0 or Stdout.flush returned :failed(_) }
+  claim after check_report(_) returned false { result == 1 or Stdout.flush returned :failed(_) }
   claim if check_report failed _ { result == 2 }
 
   options = cli.read<Options>("starcheck") catch e { return cli.report(e) }
   passed = check_report(options) catch e { return io.report(2, "starcheck: {e}") }
-  if passed { 0 } else { 1 }
+
+  // The runtime only reports lost output by itself if main returns 0.
+  match Stdout.flush() {
+    :done => if passed { 0 } else { 1 }
+    :failed(:closed) => 141  // A reader such as head has seen enough.
+    :failed(_) => io.report(101, "The program couldn't write its standard output.")
+  }
 }

@@ -49,12 +49,24 @@ for report in passing.txt bell.txt empty.txt large.txt; do
   expect_lost "$report" >&-
 done
 
-# A reader that has seen enough ends the program quietly.
-{ "$PROGRAM" --rows large.txt 2> err || echo $? > code; } | head -n 1 > out
-if [ "$(cat code)" != 141 ] || [ -s err ]; then
-  echo "expected a quiet exit code 141 after head, but got $(cat code err)"
-  exit 1
-fi
+expect_quiet_end() {
+  if [ "$(cat code)" != 141 ] || [ -s err ]; then
+    echo "expected exit code 141 and no message when the reader left, but got $(cat code err)"
+    exit 1
+  fi
+  rm code
+}
+
+# A reader that leaves ends the program quietly, whether or not SIGPIPE is ignored. The second one
+# has left before the report arrives, so only the last write finds that out.
+mkfifo left
+for action in - ''; do
+  { trap "$action" PIPE; "$PROGRAM" --rows large.txt 2> err || echo $? > code; } | head -n 1 > out
+  expect_quiet_end
+  { trap "$action" PIPE; cat left bell.txt | "$PROGRAM" 2> err || echo $? > code; } |
+    { exec <&-; : > left; }
+  expect_quiet_end
+done
 
 # A million rows for --compare and --range. $1 and $2 are awk's expressions for row i's star and
 # time. Each row has a MAG of its own, and the check star jumps in the last one.
