@@ -64,7 +64,7 @@
   only the problems of such a row. Any other row is a measurement or a limit, even if it has errors.
 - Lines end with LF or CR LF, and a UTF-8 byte-order mark at the start of the input is ignored.
 - If the output's reader leaves early, as `head` does, the program ends quietly with 141.
-- A report that can't be read to its end gets 2 and that message, even if output was lost too.
+- If a report can't be read to its end, the exit code is 2, even if output was lost too.
 - For `--compare`, times and MAGs are equal only if they're the same number to the last digit. Zeros
   at either end, a `+` and the sign of zero make no difference.
 - For `--compare` and `--range`, names match byte for byte apart from the case of ASCII letters. So

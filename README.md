@@ -49,8 +49,9 @@ Any other line gets the second if it has ten or more fields, with a digit after 
 
 The exception is a line of exactly 15 fields whose first has no `=`, which is taken for a row that
 you commented out on purpose. **So a whole row whose NAME is `#NV` still looks deliberate,** and gets
-no warning. Nor does a whole row that has run into a comment such as `# clouds`, or any line above
-#DELIM.
+no warning. So does a whole row that has run into a comment such as `# clouds`, and a `#REF!` row
+without NOTES under `#DELIM=!`. A line above #DELIM isn't split, so a row that has run into one isn't
+found either.
 
 ## Comparing the rows
 `--compare` also finds rows that were pasted in twice, and frames in which the check star jumped. It
