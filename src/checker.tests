@@ -3,7 +3,7 @@ import ./helpers { described, good_row, header_text, row_with }
 import ./row { Field }
 
 // Returns the problems of `line`, when it follows the lines in `above`, and the report's verdict.
-fn judged(above: Str, line: Str) -> (List<Text>, Bool) {
+fn outcome_after(above: Str, line: Str) -> (List<Text>, Bool) {
   var checker = Checker(Clock.now())
   for earlier in above.lines() { _ = checker.check_line(earlier) }
   problems = checker.check_line(line).problems + checker.finish()
@@ -27,7 +27,7 @@ test "an error in any field fails the report, in the first row or a later one" {
     (Field.airmass, "x", `AMASS must be a number or na, not "x"`),
     (Field.notes, "\u{7}", "the line has a control character"),
   )
-  expect judged(header_and_rows(each(0, 1, 2)), row_with(field, text))
+  expect outcome_after(header_and_rows(each(0, 1, 2)), row_with(field, text))
     == (["error: {message}"], false)
 }
 
@@ -39,7 +39,7 @@ test "a doubt in any module is listed, and the report still passes" {
     (Field.chart, "na", "CHART should identify the sequence"),
     (Field.notes, "é", "the line has characters outside ASCII, which may not survive submission"),
   )
-  expect judged(header_and_rows(each(0, 1, 2)), row_with(field, text))
+  expect outcome_after(header_and_rows(each(0, 1, 2)), row_with(field, text))
     == (["warning: {message}"], true)
 }
 
@@ -51,31 +51,32 @@ fn drawn_name(choices: [u8]) -> Text {
 
 test "what can't name a comparison star can't name anything else" (choices: List<u8>) {
   text = " {drawn_name(choices)}"  // The space keeps the row from beginning with #.
-  (_, is_star) = judged(header_text(), row_with(:comparison_name, text))
-  expect judged(header_text(), row_with(each(:star, :filter), text)).1 == is_star
-  expect judged(header_text(), row_with(each(:check_name, :chart), text)).0.is_empty() == is_star
+  (_, is_star) = outcome_after(header_text(), row_with(:comparison_name, text))
+  expect outcome_after(header_text(), row_with(each(:star, :filter), text)).1 == is_star
+  expect outcome_after(header_text(), row_with(each(:check_name, :chart), text)).0.is_empty()
+    == is_star
 }
 
 test "a row that a spreadsheet's error turned into a comment is pointed out" {
   name = each("#N/A", "#REF!")
   doubt = "the line looks like a row whose NAME is \"{name}\", but its # makes it a comment"
-  expect judged(header_and_rows(1), row_with(:star, name)) == (["warning: {doubt}"], true)
+  expect outcome_after(header_and_rows(1), row_with(:star, name)) == (["warning: {doubt}"], true)
 
   // It's also pointed out if no row has been read yet, even when none ever is.
-  expect judged(header_text(), row_with(:star, name))
+  expect outcome_after(header_text(), row_with(:star, name))
     == (["warning: {doubt}", "error: the report has no rows"], false)
 }
 
 test "a row that names no star is never passed over in silence" (choices: List<u8>) {
   name = each("", "#") + drawn_name(choices)
   (declared, separator) = each((",", ","), (";", ";"), ("tab", "\t"))
-  (_, is_star) = judged(header_text(), row_with(:comparison_name, name))
+  (_, is_star) = outcome_after(header_text(), row_with(:comparison_name, name))
   above = header_text(declared) + good_row.replace(",", separator)
   row = row_with(:star, name).replace(",", separator)
-  expect judged(above, row).0.is_empty() == is_star
+  expect outcome_after(above, row).0.is_empty() == is_star
 
   // What broke its name may have broken its magnitude too.
-  expect is_star or not judged(above, row.replace("11.235", "#N/A")).0.is_empty()
+  expect is_star or not outcome_after(above, row.replace("11.235", "#N/A")).0.is_empty()
 }
 
 // Returns the problems of a line that follows a #DELIM line, or none if that was refused. The line
@@ -120,22 +121,22 @@ test "a # line isn't split on a guessed delimiter" {
 test "headings, rules and rows that were commented out are plain comments" {
   headings = Field.all.map(field => field.heading).join(",")
   comment = each(headings, good_row, " {good_row}", ",".repeat(14), "---,".repeat(14), "N/A")
-  expect judged(header_and_rows(each(1, 2)), "#{comment}") == ([], true)
+  expect outcome_after(header_and_rows(each(1, 2)), "#{comment}") == ([], true)
 }
 
 test "a comment among the rows has to be plain text too" {
-  expect judged(header_and_rows(1), "# \u{7}")
+  expect outcome_after(header_and_rows(1), "# \u{7}")
     == (["error: the line has a control character"], false)
 }
 
 test "a parameter that's first given among the rows is a warning" {
-  expect judged(header_and_rows(each(1, 2)), "#OBSTYPE=CCD")
+  expect outcome_after(header_and_rows(each(1, 2)), "#OBSTYPE=CCD")
     == (["warning: #OBSTYPE should be given once, before the first row"], true)
-  expect judged("{header_text()}#OBSTYPE=CCD", good_row) == ([], true)
+  expect outcome_after("{header_text()}#OBSTYPE=CCD", good_row) == ([], true)
 }
 
 test "a report with no rows is still told what its header lacks" {
-  expect judged("#TYPE=EXTENDED\n#OBSCODE=A\n#DELIM=,", "#DATE=JD")
+  expect outcome_after("#TYPE=EXTENDED\n#OBSCODE=A\n#DELIM=,", "#DATE=JD")
     == (
       ["error: a #SOFTWARE= line is needed before the first row", "error: the report has no rows"],
       false,
@@ -176,7 +177,7 @@ test "no field that holds a number lets a failed measurement pass in silence" {
     each(:date, :magnitude, :uncertainty, :comparison_magnitude, :check_magnitude, :airmass)
   single_star_row = row_with(field, text)
   ensemble_row = single_star_row.replace(",105,", ",ENSEMBLE,").replace(",10.593,", ",na,")
-  expect not judged(header_text(), each(single_star_row, ensemble_row)).0.is_empty()
+  expect not outcome_after(header_text(), each(single_star_row, ensemble_row)).0.is_empty()
 }
 
 // With text added to one field, these reach every message that shows a row's text.
@@ -212,7 +213,7 @@ test "no message lets the report's text control or flood the terminal" {
   controls = ["\u{1b}[2J", "\u{1b}", "\r", "\u{7f}", "\u{9b}", "\u{202e}"]
   for text in controls.map(control => "{control}") + ["0".repeat(41), "x".repeat(41)] {
     for line in lines_with(text) {
-      (messages, _) = judged(header_text(), line)
+      (messages, _) = outcome_after(header_text(), line)
       expect messages.filter(message => message.contains(text)) == []
     }
   }

@@ -1,52 +1,56 @@
-import ./helpers { described, severities }
+import ./helpers { described, row_of, severities }
 import ./problem { Severity }
 
+fn problems_in(line: Str) -> List<Problem> { problems(Row.split(line, ',')) }
+
 // `stars` is CNAME, CMAG, KNAME and KMAG.
-fn judged(stars: Str, magnitude_type: Str = "STD", variable: Str = "SS CYG") -> List<Severity> {
-  line = "{variable},2450702.1234,11.235,0.003,V,NO,{magnitude_type},{stars},1.561,na,X16382L,na"
-  severities(problems(Row.split(line, ',')))
+fn star_severities(stars: Str, mtype: Str = "STD", variable: Str = "SS CYG") -> List<Severity> {
+  severities(problems_in(row_of(name: variable, mtype: mtype, stars: stars)))
 }
 
 test "an ensemble row passes with a check star and no comparison magnitude" {
-  expect judged("{each("ENSEMBLE", " Ensemble ")},{each("na", "NA", "")},110,11.090").is_empty()
+  expect star_severities("{each("ENSEMBLE", " Ensemble ")},{each("na", "NA", "")},110,11.090")
+    .is_empty()
 }
 
 test "an ensemble row can't have a comparison magnitude" {
-  expect judged("ENSEMBLE,{each("10.593", "0", "x")},110,11.090") == [:error]
+  expect star_severities("ENSEMBLE,{each("10.593", "0", "x")},110,11.090") == [:error]
 }
 
 test "an ensemble row needs its check star's name and magnitude" {
-  expect judged("ENSEMBLE,na,{each("na", "", "N/A", "--", "\u{a0}", "ENSEMBLE")},11.090")
+  expect star_severities("ENSEMBLE,na,{each("na", "", "N/A", "--", "\u{a0}", "ENSEMBLE")},11.090")
     == [:error]
-  expect judged("ENSEMBLE,na,110,{each("na", "", "nan", "<11.0")}") == [:error]
-  expect judged("ENSEMBLE,10.593,na,na") == [:error, :error, :error]
+  expect star_severities("ENSEMBLE,na,110,{each("na", "", "nan", "<11.0")}") == [:error]
+  expect star_severities("ENSEMBLE,10.593,na,na") == [:error, :error, :error]
 }
 
 test "a single-star row passes with its comparison star" {
-  expect judged("{each("105", "000-BCP-306")},{each("10.593", "-7.2")},110,11.090").is_empty()
+  expect star_severities("{each("105", "000-BCP-306")},{each("10.593", "-7.2")},110,11.090")
+    .is_empty()
 }
 
 test "a single-star row must identify its comparison star" {
-  expect judged("{each("na", "NA", "", "None", "?")},{each("10.593", "na")},110,11.090") == [:error]
+  expect star_severities("{each("na", "NA", "", "None", "?")},{each("10.593", "na")},110,11.090")
+    == [:error]
 }
 
 test "a placeholder names neither a comparison star nor a check star" {
   name = each("na", "N/A", "NaN", "none", "NULL")
-  expect judged("{name},10.593,110,11.090") == [:error]
-  expect judged("ENSEMBLE,na,{name},11.090") == [:error]
-  expect judged("105,10.593,{name},11.090") == [:warning]
+  expect star_severities("{name},10.593,110,11.090") == [:error]
+  expect star_severities("ENSEMBLE,na,{name},11.090") == [:error]
+  expect star_severities("105,10.593,{name},11.090") == [:warning]
 }
 
 test "marks around a placeholder don't make it a star's name" {
   name = each("#N/A", `"na"`, "<NA>", "-nan", "(null)", "na\u{a0}", `"ENSEMBLE"`, "ENSEMBLE\u{a0}")
-  expect judged("{name},10.593,110,11.090") == [:error]
-  expect judged("ENSEMBLE,na,{name},11.090") == [:error]
+  expect star_severities("{name},10.593,110,11.090") == [:error]
+  expect star_severities("ENSEMBLE,na,{name},11.090") == [:error]
 }
 
 test "a spreadsheet's error, or another way to say none, isn't a star's name" {
   name = each("#REF!", "#VALUE!", "#NAME?", "Err:502", "N.A.", "unknown")
-  expect judged("{name},10.593,110,11.090") == [:error]
-  expect judged("ENSEMBLE,na,{name},11.090") == [:error]
+  expect star_severities("{name},10.593,110,11.090") == [:error]
+  expect star_severities("ENSEMBLE,na,{name},11.090") == [:error]
 }
 
 test "no marks, wherever they are, make a placeholder a star's name" (insertions: List<(u8, u8)>) {
@@ -58,40 +62,41 @@ test "no marks, wherever they are, make a placeholder a star's name" (insertions
   }
 
   name = chars.map(char => "{char}").join("")
-  expect judged("{name},10.593,110,11.090") == [:error]
-  expect judged("ENSEMBLE,na,{name},11.090") == [:error]
+  expect star_severities("{name},10.593,110,11.090") == [:error]
+  expect star_severities("ENSEMBLE,na,{name},11.090") == [:error]
 }
 
 test "no spreadsheet's error, in any language, is a star's name" (letters: List<u8>) {
   code = letters.map(letter => "{Char('A' + letter % 26)}").join("")
   name = each("#{code}!", "#{code}?", "#{code}/0!", "\"#{code}!\"", "Err:5{letters.size}")
-  expect judged("{name},10.593,110,11.090") == [:error]
-  expect judged("ENSEMBLE,na,{name},11.090") == [:error]
+  expect star_severities("{name},10.593,110,11.090") == [:error]
+  expect star_severities("ENSEMBLE,na,{name},11.090") == [:error]
 }
 
 test "every star that's named by a label or a catalog's number is accepted" (number: u16) {
   prefix = each("", "#", "C", "#C", "NA ", "HD ", "BD+43 ", "V", "000-BCP-", "TYC 3196-")
-  expect judged("{prefix}{number},10.593,A,11.090").is_empty()
-  expect judged("ENSEMBLE,na,{prefix}{number},11.090").is_empty()
+  expect star_severities("{prefix}{number},10.593,A,11.090").is_empty()
+  expect star_severities("ENSEMBLE,na,{prefix}{number},11.090").is_empty()
 }
 
 test "a name may have marks around it, or a placeholder inside it" {
   name = each("#1", "A", "[HH95] SS Cyg-2", "NA 1", "Nanto", "α Lyr")
-  expect judged("{name},10.593,110,11.090").is_empty()
-  expect judged("ENSEMBLE,na,{name},11.090").is_empty()
+  expect star_severities("{name},10.593,110,11.090").is_empty()
+  expect star_severities("ENSEMBLE,na,{name},11.090").is_empty()
 }
 
 test "ENSEMBLE with anything around it never passes for a comparison star" {
   word = each("ENSEMBLE", "ensemble", "eNsEmBlE")
   extra = each("5", "s", " of 5 ", "_", "é")
   name = each(word + extra, extra + word, extra + word + extra, word + word)
-  expect judged("{name},{each("10.593", "na")},110,11.090") == [:error]
+  expect star_severities("{name},{each("10.593", "na")},110,11.090") == [:error]
 }
 
 test "a near miss of ENSEMBLE is otherwise judged like any CNAME that names no star" {
   rest = "{each("10.593", "na", "x")},{each("110", "na")},{each("11.090", "na", "x")}"
   magnitude_type = each("STD", "DIF")
-  expect judged("ENSEMBLE 5,{rest}", magnitude_type) == judged("na,{rest}", magnitude_type)
+  expect star_severities("ENSEMBLE 5,{rest}", magnitude_type)
+    == star_severities("na,{rest}", magnitude_type)
 }
 
 test "a KNAME with anything around ENSEMBLE is treated and worded as the word alone is" {
@@ -100,10 +105,10 @@ test "a KNAME with anything around ENSEMBLE is treated and worded as the word al
   name = each(word + extra, extra + word, extra + word + extra, word + word)
   stars = "{each("ENSEMBLE,na", "105,10.593")},KNAME,{each("11.090", "na")}"
   for variable in ["SS CYG", name[..]] {
-    line = "{variable},2450702.1234,11.235,0.003,V,NO,STD,{stars},1.561,na,X16382L,na"
+    line = row_of(name: variable, stars: stars)
     (near, alone) = (line.replace("KNAME", name), line.replace("KNAME", "ENSEMBLE"))
-    expect described(problems(Row.split(near, ',')))
-      == described(problems(Row.split(alone, ','))).map(it => it.replace("ENSEMBLE", name))
+    expect described(problems_in(near))
+      == described(problems_in(alone)).map(it => it.replace("ENSEMBLE", name))
     expect check_value(Row.split(near, ',')) is none
   }
 }
@@ -120,8 +125,8 @@ test "the variable counts as no star in each role, and any other star as one" {
         "ENSEMBLE,na,?,{magnitude}",
         "106,10.5,?,{magnitude}",
       ] {
-        expect judged(stars.replace("?", name), variable: variable)
-          == judged(stars.replace("?", stand_in))
+        expect star_severities(stars.replace("?", name), variable: variable)
+          == star_severities(stars.replace("?", stand_in))
       }
     }
   }
@@ -141,40 +146,41 @@ test "one name for all three stars gets the messages that fit it best" {
       "names no check star, so nothing confirms this magnitude",
     ),
   )
-  line = "{name},2450702.1234,11.235,0.003,V,NO,STD,{name},10.593,{name},11.090,na,na,X16382L,na"
-  expect described(problems(Row.split(line, ',')))
+  line = row_of(name: name, stars: "{name},10.593,{name},11.090")
+  expect described(problems_in(line))
     == ["error: CNAME {for_comparison}", "warning: KNAME {for_check}"]
 }
 
 test "the rest of a single-star row's doubts are warnings" {
   stars = each("105,na,110,11.090", "105,10.593,na,na", "105,10.593,110,na", "105,10.5,105,10.5")
-  expect judged(stars) == [:warning]
+  expect star_severities(stars) == [:warning]
 }
 
 test "the magnitudes of comparison and check stars are plain numbers" {
-  expect judged(each("105,<10.5,110,11.0", "105,10.5,110,<11.0", "105,x,110,11.0")) == [:error]
+  expect star_severities(each("105,<10.5,110,11.0", "105,10.5,110,<11.0", "105,x,110,11.0"))
+    == [:error]
 }
 
 test "a star's magnitude is doubted just when it's more than 50 from zero" (drawn: u32) {
   thousandths = each(Int(drawn), 0, 49_999, 50_000, 50_001)
   text = "{each("", "+", "-")}{thousandths / 1000}.{(thousandths % 1000).zero_pad(3)}"
   stars = each("105,{text},110,11.090", "105,10.593,110,{text}", "ENSEMBLE,na,110,{text}")
-  expect judged(stars) == if thousandths > 50_000 { [:warning] } else { [] }
-  expect judged("ENSEMBLE,{text},110,11.090") == [:error]
+  expect star_severities(stars) == if thousandths > 50_000 { [:warning] } else { [] }
+  expect star_severities("ENSEMBLE,{text},110,11.090") == [:error]
 }
 
 test "a differential magnitude suits only a single comparison star" {
-  expect judged("105,10.593,110,11.090", "DIF").is_empty()
-  expect judged("ENSEMBLE,na,110,11.090", "DIF") == [:warning]
+  expect star_severities("105,10.593,110,11.090", "DIF").is_empty()
+  expect star_severities("ENSEMBLE,na,110,11.090", "DIF") == [:warning]
 }
 
 test "the doubts are found in any case" {
-  expect judged("hd 1,10.5,HD 1,10.5") == [:warning]
-  expect judged("ensemble,na,110,11.090", "dif") == [:warning]
+  expect star_severities("hd 1,10.5,HD 1,10.5") == [:warning]
+  expect star_severities("ensemble,na,110,11.090", "dif") == [:warning]
 }
 
 fn check_value_with(stars: Str) -> CheckValue? {
-  line = "SS CYG,2450702.1234,11.235,0.003,V,NO,STD,{stars},1.561,na,X16382L,na"
+  line = row_of(stars: stars)
   check_value(Row.split(line, ',') catch _ { panic("the row has 15 fields") })
 }
 

@@ -1,5 +1,5 @@
 import ./checker { Checker }
-import ./helpers { good_row, header_text, row_with }
+import ./helpers { good_row, header_text, row_with, rows_with_stars }
 import ./row { Field }
 
 fn cross_checked(report: [u8]) -> CrossCheck {
@@ -82,20 +82,13 @@ test "a row takes no part without a valid observer and date format" {
   expect warnings_in(header + "{good_row}\n".repeat(3)) == []
 }
 
-// A row for each item of `stars`, which is its CNAME, CMAG, KNAME and KMAG, at a time of its own.
-fn frames(stars: [Str]) -> List<Text> {
-  List.filled_by(stars.size, at => {
-    good_row.replace("105,10.593,110,11.090", stars[at]).replace(".1234,", ".{at.zero_pad(4)},")
-  })
-}
-
 fn summaries_for(lines: [Text]) -> List<Text> {
   cross_checked(header_text() + lines.join("\n")).summaries
 }
 
 test "a series has the names of its first row, and is listed by that row's line" {
   stars = ["a,10,K,10.5", "Ensemble,na,k,11", "ENSEMBLE,na,K,11.2", "A,-8,k,-7.4", "A,9,K,na"]
-  expect summaries_for(frames(stars)) == [
+  expect summaries_for(rows_with_stars(stars)) == [
     `series from line 6: "SS CYG" in "V", check star "K" against "a": 2 rows, median 0.600, scatter 0.100`,
     `series from line 7: "SS CYG" in "V", check star "k" against an ensemble: 2 rows, median 11.200, scatter 0.200`,
   ]
@@ -131,7 +124,8 @@ test "a repeat is left out of a series, but a conflicting row stays in" {
 
 test "a series' line has commas in its count, and no sign on zero" {
   stars = List.filled(1000, "105,-0.0001,110,-0.0004"[..])
-  expect summaries_for(frames(stars))[0].ends_with(": 1,000 rows, median 0.000, scatter 0.000")
+  expect summaries_for(rows_with_stars(stars))[0]
+    .ends_with(": 1,000 rows, median 0.000, scatter 0.000")
 }
 
 test "a series' names can't control or flood the terminal" {
@@ -143,8 +137,8 @@ test "a series' names can't control or flood the terminal" {
 
 test "one line's warnings are a conflict, then an outlier, then a scatter" {
   stars = ["14", "12", "12.15", "11.85", "12", "12.2", "10"].map(text => "ENSEMBLE,na,110,{text}")
-  rows = frames(stars.map(text => text[..]))
-  earlier = frames(["105,na,na,na"])[0].replace("11.235", "11.3")
+  rows = rows_with_stars(stars.map(text => text[..]))
+  earlier = rows_with_stars(["105,na,na,na"])[0].replace("11.235", "11.3")
   expect warnings_for([earlier] + rows + [rows[1]]) == [
     `7: MAG "11.235" conflicts with "11.3" on line 6`,
     "7: the check star is 2.000 fainter than usual in the series from line 7",

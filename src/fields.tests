@@ -1,58 +1,57 @@
-import ./helpers { good_row, severities }
+import ./helpers { row_of, row_with, severities }
 import ./problem { Severity }
 
 // Judges a good row that has had one field replaced.
-fn judged(field: Field, text: Str, notes: Str = "na") -> List<Severity> {
-  var fields = good_row.split(',').list()
-  fields[Int(Field.notes)] = notes
-  fields[Int(field)] = text
-  line = fields.join(",")
+fn field_severities(field: Field, text: Str, notes: Str = "na") -> List<Severity> {
+  line = row_with(field, text, base: row_of(notes: notes))
   severities(problems(Row.split(line, ',')))
 }
 
 test "valid values are accepted" {
-  expect judged(:star, each("000-BCP-220", "2138+43")).is_empty()
-  expect judged(:uncertainty, each("na", "1.0")).is_empty()
-  expect judged(:filter, each("U", "cv", "SZ", "STU", "HAC")).is_empty()
-  expect judged(:filter, "O", notes: "OIII 3 nm").is_empty()
-  expect judged(:transformed, "yes").is_empty()
-  expect judged(:magnitude_type, "DIF").is_empty()
-  expect judged(:airmass, each("NA", "1", "40")).is_empty()
+  expect field_severities(:star, each("000-BCP-220", "2138+43")).is_empty()
+  expect field_severities(:uncertainty, each("na", "1.0")).is_empty()
+  expect field_severities(:filter, each("U", "cv", "SZ", "STU", "HAC")).is_empty()
+  expect field_severities(:filter, "O", notes: "OIII 3 nm").is_empty()
+  expect field_severities(:transformed, "yes").is_empty()
+  expect field_severities(:magnitude_type, "DIF").is_empty()
+  expect field_severities(:airmass, each("NA", "1", "40")).is_empty()
 }
 
 test "a required field can't be left out" {
-  expect judged(each(:star, :filter, :transformed, :magnitude_type), each("", "na")) == [:error]
+  expect field_severities(each(:star, :filter, :transformed, :magnitude_type), each("", "na"))
+    == [:error]
 }
 
 test "a placeholder doesn't stand in for the star, the filter or the chart" {
   text = each("nan", "None", "N/A", "--", `""`)
-  expect judged(each(:star, :filter), text) == [:error]
-  expect judged(:chart, text) == [:warning]
+  expect field_severities(each(:star, :filter), text) == [:error]
+  expect field_severities(:chart, text) == [:warning]
 }
 
 test "a value of the wrong kind is an error" {
-  expect judged(each(:uncertainty, :transformed, :magnitude_type, :airmass), "x") == [:error]
-  expect judged(:uncertainty, "-0.01") == [:error]
+  expect field_severities(each(:uncertainty, :transformed, :magnitude_type, :airmass), "x")
+    == [:error]
+  expect field_severities(:uncertainty, "-0.01") == [:error]
 }
 
 test "a doubtful value is a warning" {
-  expect judged(:uncertainty, each("0.000", "1.001")) == [:warning]
-  expect judged(:filter, each("Green", "O")) == [:warning]
-  expect judged(:magnitude_type, "ABS") == [:warning]
-  expect judged(:airmass, each("0.99", "40.1")) == [:warning]
-  expect judged(:chart, each("", "na")) == [:warning]
+  expect field_severities(:uncertainty, each("0.000", "1.001")) == [:warning]
+  expect field_severities(:filter, each("Green", "O")) == [:warning]
+  expect field_severities(:magnitude_type, "ABS") == [:warning]
+  expect field_severities(:airmass, each("0.99", "40.1")) == [:warning]
+  expect field_severities(:chart, each("", "na")) == [:warning]
 }
 
 test "an optional field should say na when it's empty" {
-  expect judged(each(:uncertainty, :comparison_magnitude, :airmass, :group, :notes), "")
+  expect field_severities(each(:uncertainty, :comparison_magnitude, :airmass, :group, :notes), "")
     == [:warning]
 }
 
 test "a field that's too long is a warning" {
   (field, limit) = each((Field.star, 30), (Field.chart, 20), (Field.magnitude, 8), (Field.group, 5))
-  expect judged(field, "1".repeat(limit)).is_empty()
-  expect judged(field, "1".repeat(limit + 1)) == [:warning]
-  expect judged(:notes, "x".repeat(5000)).is_empty()
+  expect field_severities(field, "1".repeat(limit)).is_empty()
+  expect field_severities(field, "1".repeat(limit + 1)) == [:warning]
+  expect field_severities(:notes, "x".repeat(5000)).is_empty()
 }
 
 // The warnings about how one field is written, whatever its value means.
@@ -79,5 +78,5 @@ test "only the optional fields are told to say na" {
 
 test "the usual filter codes are known" {
   codes = "U B V R I J H K TB TG TR CV CR SU SG SR SI SZ STU STV STB STY STHBW STHBN MA MB MI ZS Y"
-  for code in "{codes} HA HAC".words() { expect judged(:filter, code).is_empty() }
+  for code in "{codes} HA HAC".words() { expect field_severities(:filter, code).is_empty() }
 }

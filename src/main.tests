@@ -1,15 +1,9 @@
 // These tests run the real main on a simulated machine.
 import random
 import server/scenarios { CommandResult, run_command, write_file }
-import ./helpers { good_row, header_text }
+import ./helpers { good_row, header_text, report_of, rows_with_stars }
 
 fn with_tool(scene: fn()) { scenarios.run(main, autostart: false, scene) }
-
-// Checks a report with a row of SS CYG for each item of `stars`: its CNAME, CMAG, KNAME and KMAG.
-fn run_with_stars(stars: [Str]) -> CommandResult {
-  rows = stars.map(fields => good_row.replace("105,10.593,110,11.090", fields))
-  run_command("", input: header_text() + rows.join("\n"))
-}
 
 test "problems are listed by line, from a file or standard input" with scenarios {
   report = "# fine\n\n# \u{7}\n{header_text()}{good_row}"
@@ -130,7 +124,8 @@ test "a near miss of ENSEMBLE is an error, but a misspelling is a star's name" w
 
     """
   with_tool(() => {
-    expect run_with_stars(stars) == CommandResult { exit_code: 1, stdout }
+    expect run_command("", input: report_of(rows_with_stars(stars)))
+      == CommandResult { exit_code: 1, stdout }
   })
 }
 
@@ -171,7 +166,8 @@ test "the variable can't be its own comparison star, or its ensemble's check sta
 
     """
   with_tool(() => {
-    expect run_with_stars(stars) == CommandResult { exit_code: 1, stdout }
+    expect run_command("", input: report_of(rows_with_stars(stars)))
+      == CommandResult { exit_code: 1, stdout }
   })
 }
 
@@ -207,7 +203,8 @@ test "a stand-in for a failed measurement in CMAG or KMAG is a warning" with sce
 
     """
   with_tool(() => {
-    expect run_with_stars(stars) == CommandResult { exit_code: 1, stdout }
+    expect run_command("", input: report_of(rows_with_stars(stars)))
+      == CommandResult { exit_code: 1, stdout }
   })
 }
 
