@@ -1,11 +1,21 @@
 // These tests run the real main on a simulated machine.
 import random
-import server/scenarios { CommandResult, run_command, write_file }
+import server/scenarios { CommandResult, run_command }
 import ./helpers { good_row, header_text, report_of, rows_with_stars }
 
-fn with_tool(scene: fn()) { scenarios.run(main, autostart: false, scene) }
+with scenarios
 
-test "problems are listed by line, from a file or standard input" with scenarios {
+// Runs the command to its end on a new machine, which has `files`.
+pub fn run(arguments: Str, input: [u8] = [], files: [(Str, [u8])] = []) -> CommandResult {
+  var outcome = CommandResult {}
+  scenarios.run(main, autostart: false, files: files, () => {
+    outcome = run_command(arguments, input: input)
+  })
+
+  outcome
+}
+
+test "problems are listed by line, from a file or standard input" {
   report = "# fine\n\n# \u{7}\n{header_text()}{good_row}"
   stdout = """
     line 2: warning: the line is blank; remove it, or begin it with #
@@ -14,31 +24,25 @@ test "problems are listed by line, from a file or standard input" with scenarios
     Failed: 1 error, 1 warning
 
     """
-  with_tool(() => {
-    write_file("report.txt", report)
-    expect run_command("report.txt") == CommandResult { exit_code: 1, stdout }
-    expect run_command("", input: report) == CommandResult { exit_code: 1, stdout }
-    expect run_command("-", input: report) == CommandResult { exit_code: 1, stdout }
-  })
+  expect run("report.txt", files: [("report.txt", report)])
+    == CommandResult { exit_code: 1, stdout }
+  expect run("", report) == CommandResult { exit_code: 1, stdout }
+  expect run("-", report) == CommandResult { exit_code: 1, stdout }
 }
 
-test "a report that can't be read gets no verdict" with scenarios {
-  with_tool(() => {
-    expect run_command("x")
-      == CommandResult { exit_code: 2, stderr: "starcheck: \"x\": no such file or folder\n" }
-  })
+test "a report that can't be read gets no verdict" {
+  expect run("x")
+    == CommandResult { exit_code: 2, stderr: "starcheck: \"x\": no such file or folder\n" }
 }
 
-test "a report saved on Windows passes" with scenarios {
+test "a report saved on Windows passes" {
   report = "\u{feff}{header_text()}{good_row}\n".replace("\n", "\r\n")
-  with_tool(() => {
-    expect run_command("", input: report) == CommandResult {
-      stdout: "1 row: 1 measurement, 0 fainter-than limits\nPassed: 0 errors, 0 warnings\n",
-    }
-  })
+  expect run("", report) == CommandResult {
+    stdout: "1 row: 1 measurement, 0 fainter-than limits\nPassed: 0 errors, 0 warnings\n",
+  }
 }
 
-test "a missing delimiter is reported at the first row, and never guessed" with scenarios {
+test "a missing delimiter is reported at the first row, and never guessed" {
   report = "{header_text().replace("#DELIM=,\n", "")}{good_row}\n{good_row}\n"
   stdout = """
     line 5: error: a #DELIM= line is needed before the first row
@@ -48,27 +52,21 @@ test "a missing delimiter is reported at the first row, and never guessed" with 
     Failed: 3 errors, 0 warnings
 
     """
-  with_tool(() => {
-    expect run_command("", input: report) == CommandResult { exit_code: 1, stdout }
-  })
+  expect run("", report) == CommandResult { exit_code: 1, stdout }
 }
 
-test "a report with no rows fails" with scenarios {
+test "a report with no rows fails" {
   report = each("", header_text())
-  with_tool(() => {
-    outcome = run_command("", input: report)
-    expect outcome.exit_code == 1
-    expect outcome.stdout.contains("end of report: error: the report has no rows\n")
-  })
+  outcome = run("", report)
+  expect outcome.exit_code == 1
+  expect outcome.stdout.contains("end of report: error: the report has no rows\n")
 }
 
-test "all that an empty report lacks is listed at its end" with scenarios {
-  with_tool(() => {
-    expect run_command("", input: "").stdout.count("end of report: error: ") == 6
-  })
+test "all that an empty report lacks is listed at its end" {
+  expect run("", "").stdout.count("end of report: error: ") == 6
 }
 
-test "a row with another delimiter than the declared one is an error" with scenarios {
+test "a row with another delimiter than the declared one is an error" {
   report = "{header_text("tab")}{good_row}\n{good_row.replace(",", "\t")}\n"
   stdout = """
     line 6: error: expected 15 fields separated by tabs, but found 1; does #DELIM match the rows?
@@ -76,20 +74,16 @@ test "a row with another delimiter than the declared one is an error" with scena
     Failed: 1 error, 0 warnings
 
     """
-  with_tool(() => {
-    expect run_command("", input: report) == CommandResult { exit_code: 1, stdout }
-  })
+  expect run("", report) == CommandResult { exit_code: 1, stdout }
 }
 
-test "a limit passes, and isn't counted as a measurement" with scenarios {
+test "a limit passes, and isn't counted as a measurement" {
   report = "{header_text()}{good_row.replace("11.235,0.003", "<14.5,na")}\n"
   stdout = "1 row: 0 measurements, 1 fainter-than limit\nPassed: 0 errors, 0 warnings\n"
-  with_tool(() => {
-    expect run_command("", input: report) == CommandResult { stdout }
-  })
+  expect run("", report) == CommandResult { stdout }
 }
 
-test "a delimiter that would take a limit apart is refused" with scenarios {
+test "a delimiter that would take a limit apart is refused" {
   (declared, row) = each(
     ("<", "SS CYG<<14.5<na<V<NO<STD<105<10.593<110<11.090<1.561<na<X16382L<na"),
     (".", "SS CYG.2460702.<14.5.V.NO.STD.105.10.110.11.1.na.X16382L.na"),
@@ -101,13 +95,11 @@ test "a delimiter that would take a limit apart is refused" with scenarios {
     Failed: 2 errors, 0 warnings
 
     """
-  with_tool(() => {
-    expect run_command(each("", "--rows"), input: "{header_text(declared)}{row}\n")
-      == CommandResult { exit_code: 1, stdout }
-  })
+  expect run(each("", "--rows"), "{header_text(declared)}{row}\n")
+    == CommandResult { exit_code: 1, stdout }
 }
 
-test "a near miss of ENSEMBLE is an error, but a misspelling is a star's name" with scenarios {
+test "a near miss of ENSEMBLE is an error, but a misspelling is a star's name" {
   stars = [
     "ENSEMBLE 5,10.593,110,11.090",
     "my_ensemble,na,110,11.090",
@@ -123,13 +115,10 @@ test "a near miss of ENSEMBLE is an error, but a misspelling is a star's name" w
     Failed: 3 errors, 0 warnings
 
     """
-  with_tool(() => {
-    expect run_command("", input: report_of(rows_with_stars(stars)))
-      == CommandResult { exit_code: 1, stdout }
-  })
+  expect run("", report_of(rows_with_stars(stars))) == CommandResult { exit_code: 1, stdout }
 }
 
-test "a KNAME that contains ENSEMBLE names no check star, and gives no check value" with scenarios {
+test "a KNAME that contains ENSEMBLE names no check star, and gives no check value" {
   rows = """
     SS CYG,2460702.10,11.235,0.003,V,NO,STD,ENSEMBLE,na,ENSEMBLE 5,11.090,1.561,na,X16382L,na
     SS CYG,2460702.11,11.235,0.003,V,NO,STD,105,10.593,my_ensemble,11.090,1.561,na,X16382L,na
@@ -144,13 +133,10 @@ test "a KNAME that contains ENSEMBLE names no check star, and gives no check val
     Failed: 1 error, 2 warnings
 
     """
-  with_tool(() => {
-    expect run_command("--compare", input: header_text() + rows)
-      == CommandResult { exit_code: 1, stdout }
-  })
+  expect run("--compare", header_text() + rows) == CommandResult { exit_code: 1, stdout }
 }
 
-test "the variable can't be its own comparison star, or its ensemble's check star" with scenarios {
+test "the variable can't be its own comparison star, or its ensemble's check star" {
   stars = [
     "SS CYG,10.593,110,11.090",
     "ENSEMBLE,na,ss cyg,11.090",
@@ -165,13 +151,10 @@ test "the variable can't be its own comparison star, or its ensemble's check sta
     Failed: 3 errors, 0 warnings
 
     """
-  with_tool(() => {
-    expect run_command("", input: report_of(rows_with_stars(stars)))
-      == CommandResult { exit_code: 1, stdout }
-  })
+  expect run("", report_of(rows_with_stars(stars))) == CommandResult { exit_code: 1, stdout }
 }
 
-test "the variable as a single-star row's check star is a warning" with scenarios {
+test "the variable as a single-star row's check star is a warning" {
   row = good_row.replace(",110,", ",SS CYG,")
   report = "{header_text()}{row}\nU GEM{row.trim_prefix("SS CYG")}\n"
   stdout = """
@@ -180,12 +163,10 @@ test "the variable as a single-star row's check star is a warning" with scenario
     Passed: 0 errors, 1 warning
 
     """
-  with_tool(() => {
-    expect run_command("", input: report) == CommandResult { stdout }
-  })
+  expect run("", report) == CommandResult { stdout }
 }
 
-test "a stand-in for a failed measurement in CMAG or KMAG is a warning" with scenarios {
+test "a stand-in for a failed measurement in CMAG or KMAG is a warning" {
   stars = [
     "ENSEMBLE,na,110,99.999",
     "105,-99,111,11.090",
@@ -202,13 +183,10 @@ test "a stand-in for a failed measurement in CMAG or KMAG is a warning" with sce
     Failed: 1 error, 3 warnings
 
     """
-  with_tool(() => {
-    expect run_command("", input: report_of(rows_with_stars(stars)))
-      == CommandResult { exit_code: 1, stdout }
-  })
+  expect run("", report_of(rows_with_stars(stars))) == CommandResult { exit_code: 1, stdout }
 }
 
-test "a first row that has become a comment is pointed out" with scenarios {
+test "a first row that has become a comment is pointed out" {
   report = "{header_text()}{good_row.replace("SS CYG", "#N/A")}\n{good_row}\n"
   stdout = """
     line 6: warning: the line looks like a row whose NAME is "#N/A", but its # makes it a comment
@@ -216,12 +194,10 @@ test "a first row that has become a comment is pointed out" with scenarios {
     Passed: 0 errors, 1 warning
 
     """
-  with_tool(() => {
-    expect run_command("", input: report) == CommandResult { stdout }
-  })
+  expect run("", report) == CommandResult { stdout }
 }
 
-test "a row that has become a comment is pointed out, even without 15 fields" with scenarios {
+test "a row that has become a comment is pointed out, even without 15 fields" {
   rows = """
     SS CYG,2460702.1234,11.235,0.003,V,NO,STD,105,10.593,110,11.090,1.561,na,X16382L,na
     #N/A,2460702.1234,11.235,0.003,V,NO,STD,105,10.593,110,11.090,1.561,na,X16382L,"moon, haze"
@@ -239,13 +215,10 @@ test "a row that has become a comment is pointed out, even without 15 fields" wi
     Passed: 0 errors, 4 warnings
 
     """
-  with_tool(() => {
-    expect run_command("", input: header_text() + rows) == CommandResult { stdout }
-  })
+  expect run("", header_text() + rows) == CommandResult { stdout }
 }
 
-test "a row that has become a comment is pointed out, even if its NAME has the delimiter"
-    with scenarios {
+test "a row that has become a comment is pointed out, even if its NAME has the delimiter" {
   rows = """
     SS CYG!2460702.1234!11.235!0.003!V!NO!STD!105!10.593!110!11.090!1.561!na!X16382L!na
     #REF!!2460702.1234!11.235!0.003!V!NO!STD!105!10.593!110!11.090!1.561!na!X16382L!na
@@ -260,13 +233,10 @@ test "a row that has become a comment is pointed out, even if its NAME has the d
     Passed: 0 errors, 2 warnings
 
     """
-  with_tool(() => {
-    expect run_command("", input: header_text("!") + rows) == CommandResult { stdout }
-  })
+  expect run("", header_text("!") + rows) == CommandResult { stdout }
 }
 
-test "a row that has run into a # line is pointed out, after that line's other problems"
-    with scenarios {
+test "a row that has run into a # line is pointed out, after that line's other problems" {
   report = """
     #TYPE=EXTENDED
     #OBSCODE=TST01
@@ -290,12 +260,10 @@ test "a row that has run into a # line is pointed out, after that line's other p
     Passed: 0 errors, 4 warnings
 
     """
-  with_tool(() => {
-    expect run_command("", input: report) == CommandResult { stdout }
-  })
+  expect run("", report) == CommandResult { stdout }
 }
 
-test "an unknown parameter is pointed out, even with a digit, _ or - in its name" with scenarios {
+test "an unknown parameter is pointed out, even with a digit, _ or - in its name" {
   rows = """
     SS CYG,2460702.1234,11.235,0.003,V,NO,STD,105,10.593,110,11.090,1.561,na,X16382L,na
     #OBS_CODE=TST02
@@ -314,12 +282,10 @@ test "an unknown parameter is pointed out, even with a digit, _ or - in its name
     Passed: 0 errors, 3 warnings
 
     """
-  with_tool(() => {
-    expect run_command("", input: header_text() + rows) == CommandResult { stdout }
-  })
+  expect run("", header_text() + rows) == CommandResult { stdout }
 }
 
-test "a #DATE line governs the rows below it" with scenarios {
+test "a #DATE line governs the rows below it" {
   excel_row = good_row.replace("2450702.1234", "9/10/1997 2:57:42 PM")
   report = "{header_text()}{good_row}\n#DATE=EXCEL\n{excel_row}\n#DATE=JD\n{excel_row}\n"
   stdout = """
@@ -328,17 +294,15 @@ test "a #DATE line governs the rows below it" with scenarios {
     Failed: 1 error, 0 warnings
 
     """
-  with_tool(() => {
-    expect run_command("", input: report) == CommandResult { exit_code: 1, stdout }
-  })
+  expect run("", report) == CommandResult { exit_code: 1, stdout }
 }
 
-test "a report whose dates can't be checked fails" with scenarios {
+test "a report whose dates can't be checked fails" {
   report = "{header_text().replace("#DATE=JD", each("#", "#DATE=MJD"))}{good_row}\n"
-  with_tool(() => { expect run_command("", input: report).exit_code == 1 })
+  expect run("", report).exit_code == 1
 }
 
-test "--rows shows each row's magnitude or limit, and its method" with scenarios {
+test "--rows shows each row's magnitude or limit, and its method" {
   limit_row = "U GEM,2450702.2,<14.50,na,V,NO,STD,ENSEMBLE,10.1,110,11.090,na,na,X16382L,na"
   report = "{header_text()}{good_row}\n{limit_row}\n"
   stdout = """
@@ -349,12 +313,10 @@ test "--rows shows each row's magnitude or limit, and its method" with scenarios
     Failed: 1 error, 0 warnings
 
     """
-  with_tool(() => {
-    expect run_command("--rows", input: report) == CommandResult { exit_code: 1, stdout }
-  })
+  expect run("--rows", report) == CommandResult { exit_code: 1, stdout }
 }
 
-test "a #DELIM line governs the rows below it, and every problem is counted" with scenarios {
+test "a #DELIM line governs the rows below it, and every problem is counted" {
   limit_row = good_row.replace("11.235", "<14.5").replace(",", ";")
   report = "{header_text()}{good_row}\n\n#DELIM=;\n{good_row}\n{limit_row}\n#DELIM=\n{limit_row}\n"
   stdout = """
@@ -368,34 +330,28 @@ test "a #DELIM line governs the rows below it, and every problem is counted" wit
     Failed: 3 errors, 3 warnings
 
     """
-  with_tool(() => {
-    expect run_command("", input: report) == CommandResult { exit_code: 1, stdout }
-  })
+  expect run("", report) == CommandResult { exit_code: 1, stdout }
 }
 
-test "dates are compared with this computer's clock" with scenarios {
-  with_tool(() => {
-    today = 2_440_587.5 + F64(Clock.now().seconds()) / 86_400.0
-    (now, later) = (today.to_fixed(4), (today + 0.05).to_fixed(4))
-    rows = [now, later].map(date => good_row.replace("2450702.1234", date))
-    stdout = """
-      line 7: warning: DATE "{later}" is in the future
-      2 rows: 2 measurements, 0 fainter-than limits
-      Passed: 0 errors, 1 warning
+test "dates are compared with this computer's clock" {
+  today = 2_440_587.5 + F64(Clock.now().seconds()) / 86_400.0
+  (now, later) = (today.to_fixed(4), (today + 0.05).to_fixed(4))
+  rows = [now, later].map(date => good_row.replace("2450702.1234", date))
+  stdout = """
+    line 7: warning: DATE "{later}" is in the future
+    2 rows: 2 measurements, 0 fainter-than limits
+    Passed: 0 errors, 1 warning
 
-      """
-    expect run_command("", input: header_text() + rows.join("\n")) == CommandResult { stdout }
-  })
+    """
+  expect run("", header_text() + rows.join("\n")) == CommandResult { stdout }
 }
 
-test "--rows doesn't let a star's name control the terminal" with scenarios {
+test "--rows doesn't let a star's name control the terminal" {
   report = header_text() + good_row.replace("SS CYG", "\u{1b}[2J")
-  with_tool(() => {
-    expect run_command("--rows", input: report).stdout.starts_with("line 6: \"\u{fffd}[2J\" was at")
-  })
+  expect run("--rows", report).stdout.starts_with("line 6: \"\u{fffd}[2J\" was at")
 }
 
-test "a warning doesn't let a name control the terminal" with scenarios {
+test "a warning doesn't let a name control the terminal" {
   row = good_row.replace("105,10.593", "105\u{1b}[2J,na")
   lost_row = good_row.replace("SS CYG", "#REF!\u{1b}[2J")
   stdout = """
@@ -407,21 +363,16 @@ test "a warning doesn't let a name control the terminal" with scenarios {
     Failed: 2 errors, 2 warnings
 
     """
-  with_tool(() => {
-    expect run_command("", input: "{header_text()}{row}\n{lost_row}\n")
-      == CommandResult { exit_code: 1, stdout }
-  })
+  expect run("", "{header_text()}{row}\n{lost_row}\n") == CommandResult { exit_code: 1, stdout }
 }
 
-test "a wrong command line gets no verdict" with scenarios {
+test "a wrong command line gets no verdict" {
   arguments = each("--row", "a.txt b.txt")
-  with_tool(() => {
-    outcome = run_command(arguments, input: header_text() + good_row)
-    expect outcome.exit_code == 2 and outcome.stdout == ""
-  })
+  outcome = run(arguments, header_text() + good_row)
+  expect outcome.exit_code == 2 and outcome.stdout == ""
 }
 
-test "--compare lists a repeat after the other problems, and counts it" with scenarios {
+test "--compare lists a repeat after the other problems, and counts it" {
   row = good_row.replace("110,11.090", "110,na")
   report = "{header_text()}{row}\n{row}\n\n"
   stdout = """
@@ -433,12 +384,10 @@ test "--compare lists a repeat after the other problems, and counts it" with sce
     Passed: 0 errors, 4 warnings
 
     """
-  with_tool(() => {
-    expect run_command("--compare", input: report) == CommandResult { stdout }
-  })
+  expect run("--compare", report) == CommandResult { stdout }
 }
 
-test "--compare finds a pasted row and a check star that jumped" with scenarios {
+test "--compare finds a pasted row and a check star that jumped" {
   rows = """
     SS CYG,2460702.1201,11.235,0.003,V,NO,STD,105,-8.200,110,-7.700,1.561,na,X16382L,na
     SS CYG,2460702.1202,11.235,0.003,V,NO,STD,105,-7.900,110,-7.404,1.561,na,X16382L,na
@@ -455,15 +404,13 @@ test "--compare finds a pasted row and a check star that jumped" with scenarios 
     Passed: 0 errors, 2 warnings
 
     """
-  with_tool(() => {
-    expect run_command("--compare", input: header_text() + rows) == CommandResult { stdout }
-    expect run_command("", input: header_text() + rows) == CommandResult {
-      stdout: "6 rows: 5 measurements, 1 fainter-than limit\nPassed: 0 errors, 0 warnings\n",
-    }
-  })
+  expect run("--compare", header_text() + rows) == CommandResult { stdout }
+  expect run("", header_text() + rows) == CommandResult {
+    stdout: "6 rows: 5 measurements, 1 fainter-than limit\nPassed: 0 errors, 0 warnings\n",
+  }
 }
 
-test "--compare matches observations however they're written" with scenarios {
+test "--compare matches observations however they're written" {
   rows = """
     SS CYG,2460702.1200,14.5,0.003,V,NO,STD,ENSEMBLE,na,110,11.090,1.561,na,X16382L,na
     ss cyg,2460702.12,14.50,0.003,v,NO,STD,ENSEMBLE,na,110,11.090,1.561,na,X16382L,na
@@ -489,12 +436,10 @@ test "--compare matches observations however they're written" with scenarios {
     Passed: 0 errors, 4 warnings
 
     """
-  with_tool(() => {
-    expect run_command("--compare", input: header_text() + rows) == CommandResult { stdout }
-  })
+  expect run("--compare", header_text() + rows) == CommandResult { stdout }
 }
 
-test "--compare keeps each method and pair of stars apart" with scenarios {
+test "--compare keeps each method and pair of stars apart" {
   rows = """
     SS CYG,2460702.1201,11.235,0.003,V,NO,STD,105,10.593,110,11.090,1.561,na,X16382L,na
     SS CYG,2460702.1202,11.235,0.003,V,NO,STD,ENSEMBLE,na,110,11.090,1.561,na,X16382L,na
@@ -515,12 +460,10 @@ test "--compare keeps each method and pair of stars apart" with scenarios {
     Passed: 0 errors, 1 warning
 
     """
-  with_tool(() => {
-    expect run_command("--compare", input: header_text() + rows) == CommandResult { stdout }
-  })
+  expect run("--compare", header_text() + rows) == CommandResult { stdout }
 }
 
-test "--compare rounds first, and is exact at its thresholds" with scenarios {
+test "--compare rounds first, and is exact at its thresholds" {
   rows = """
     SS CYG,2460702.1201,11.235,0.003,V,NO,STD,ENSEMBLE,na,110,11.000,1.561,na,X16382L,na
     SS CYG,2460702.1202,11.235,0.003,V,NO,STD,ENSEMBLE,na,110,11.000,1.561,na,X16382L,na
@@ -549,12 +492,10 @@ test "--compare rounds first, and is exact at its thresholds" with scenarios {
     Passed: 0 errors, 2 warnings
 
     """
-  with_tool(() => {
-    expect run_command("--compare", input: header_text() + rows) == CommandResult { stdout }
-  })
+  expect run("--compare", header_text() + rows) == CommandResult { stdout }
 }
 
-test "--compare lists its warnings by line, and then the series" with scenarios {
+test "--compare lists its warnings by line, and then the series" {
   rows = """
     SS CYG,2460702.1201,11.235,0.003,V,NO,STD,ENSEMBLE,na,110,11.000,1.561,na,X16382L,na
     SS CYG,2460702.1202,11.235,0.003,V,NO,STD,ENSEMBLE,na,110,11.000,1.561,na,X16382L,na
@@ -583,12 +524,10 @@ test "--compare lists its warnings by line, and then the series" with scenarios 
     Passed: 0 errors, 5 warnings
 
     """
-  with_tool(() => {
-    expect run_command("--compare", input: header_text() + rows) == CommandResult { stdout }
-  })
+  expect run("--compare", header_text() + rows) == CommandResult { stdout }
 }
 
-test "--compare leaves out errors and rows without a check value" with scenarios {
+test "--compare leaves out errors and rows without a check value" {
   rows = """
     SS CYG,2460702.1201,11.235,0.003,V,MAYBE,STD,105,10.593,110,15.000,1.561,na,X16382L,na
     SS CYG,2460702.1201,11.235,0.003,V,NO,STD,105,10.593,110,11.090,1.561,na,X16382L,na
@@ -615,13 +554,10 @@ test "--compare leaves out errors and rows without a check value" with scenarios
     Failed: 2 errors, 6 warnings
 
     """
-  with_tool(() => {
-    expect run_command("--compare", input: header_text() + rows)
-      == CommandResult { exit_code: 1, stdout }
-  })
+  expect run("--compare", header_text() + rows) == CommandResult { exit_code: 1, stdout }
 }
 
-test "--compare works with --rows" with scenarios {
+test "--compare works with --rows" {
   rows = """
     U GEM,2460702.1201,<14.5,0.003,V,NO,STD,ENSEMBLE,na,120,12.012,1.561,na,X16382L,na
     U GEM,2460702.1202,14.31,0.003,V,NO,STD,ENSEMBLE,na,120,12.020,1.561,na,X16382L,na
@@ -637,12 +573,10 @@ test "--compare works with --rows" with scenarios {
     Passed: 0 errors, 1 warning
 
     """
-  with_tool(() => {
-    expect run_command("--rows --compare", input: header_text() + rows) == CommandResult { stdout }
-  })
+  expect run("--rows --compare", header_text() + rows) == CommandResult { stdout }
 }
 
-test "--range shows a mistyped MAG" with scenarios {
+test "--range shows a mistyped MAG" {
   rows = """
     SS CYG,2460702.10,11.2,0.003,V,NO,STD,105,10.593,110,11.090,1.561,na,X16382L,na
     SS CYG,2460702.11,11.48,0.003,V,NO,STD,105,10.593,110,11.090,1.561,na,X16382L,na
@@ -655,12 +589,10 @@ test "--range shows a mistyped MAG" with scenarios {
     Passed: 0 errors, 0 warnings
 
     """
-  with_tool(() => {
-    expect run_command("--range", input: header_text() + rows) == CommandResult { stdout }
-  })
+  expect run("--range", header_text() + rows) == CommandResult { stdout }
 }
 
-test "--range groups rows by star and filter alone" with scenarios {
+test "--range groups rows by star and filter alone" {
   rows = """
     U Gem,2460702.10,14.1,0.003,V,NO,STD,105,10.593,110,11.090,1.561,na,X16382L,na
     SS CYG,2460702.11,11.2,0.003,V,NO,STD,105,10.593,110,11.090,1.561,na,X16382L,na
@@ -677,12 +609,10 @@ test "--range groups rows by star and filter alone" with scenarios {
     Passed: 0 errors, 0 warnings
 
     """
-  with_tool(() => {
-    expect run_command("--range", input: header_text() + rows) == CommandResult { stdout }
-  })
+  expect run("--range", header_text() + rows) == CommandResult { stdout }
 }
 
-test "--range rounds first, and names the first of equal rows" with scenarios {
+test "--range rounds first, and names the first of equal rows" {
   rows = """
     SS CYG,2460702.10,11.2004,0.003,V,NO,STD,105,10.593,110,11.090,1.561,na,X16382L,na
     SS CYG,2460702.11,11.1995,0.003,V,NO,STD,105,10.593,110,11.090,1.561,na,X16382L,na
@@ -698,12 +628,10 @@ test "--range rounds first, and names the first of equal rows" with scenarios {
     Passed: 0 errors, 0 warnings
 
     """
-  with_tool(() => {
-    expect run_command("--range", input: header_text() + rows) == CommandResult { stdout }
-  })
+  expect run("--range", header_text() + rows) == CommandResult { stdout }
 }
 
-test "--range leaves out errors and unlikely MAGs" with scenarios {
+test "--range leaves out errors and unlikely MAGs" {
   rows = """
     ss cyg,2460702.10,8.1,0.003,V,Y,STD,105,10.593,110,11.090,1.561,na,X16382L,na
     U GEM,2460702.11,99.999,0.003,V,NO,STD,105,10.593,110,11.090,1.561,na,X16382L,na
@@ -723,13 +651,10 @@ test "--range leaves out errors and unlikely MAGs" with scenarios {
     Failed: 1 error, 4 warnings
 
     """
-  with_tool(() => {
-    expect run_command("--range", input: header_text() + rows)
-      == CommandResult { exit_code: 1, stdout }
-  })
+  expect run("--range", header_text() + rows) == CommandResult { exit_code: 1, stdout }
 }
 
-test "--range comes after the series, and counts a repeat" with scenarios {
+test "--range comes after the series, and counts a repeat" {
   rows = """
     SS CYG,2460702.10,11.2,0.003,V,NO,STD,105,10.593,110,11.090,1.561,na,X16382L,na
     SS CYG,2460702.11,11.35,0.003,V,NO,STD,105,10.593,110,11.094,1.561,na,X16382L,na
@@ -746,25 +671,20 @@ test "--range comes after the series, and counts a repeat" with scenarios {
     Passed: 0 errors, 1 warning
 
     """
-  with_tool(() => {
-    expect run_command("--rows --range --compare", input: header_text() + rows)
-      == CommandResult { stdout }
-  })
+  expect run("--rows --range --compare", header_text() + rows) == CommandResult { stdout }
 }
 
-test "--range prints no line without a row" with scenarios {
+test "--range prints no line without a row" {
   stdout = """
     end of report: error: the report has no rows
     0 rows: 0 measurements, 0 fainter-than limits
     Failed: 1 error, 0 warnings
 
     """
-  with_tool(() => {
-    expect run_command("--range", input: header_text()) == CommandResult { exit_code: 1, stdout }
-  })
+  expect run("--range", header_text()) == CommandResult { exit_code: 1, stdout }
 }
 
-test "--range counts a limit, and never shows it as a measurement" with scenarios {
+test "--range counts a limit, and never shows it as a measurement" {
   rows = ["11.2", "<12.0", "< 14.5"].map(text => good_row.replace("11.235", text))
   stdout = """
     range of "SS CYG" in "V": 1 row, brightest 11.200 on line 6, faintest 11.200 on line 6, span 0.000; also 2 limits, from <12.000 on line 7 to <14.500 on line 8
@@ -772,13 +692,10 @@ test "--range counts a limit, and never shows it as a measurement" with scenario
     Passed: 0 errors, 0 warnings
 
     """
-  with_tool(() => {
-    expect run_command("--range", input: header_text() + rows.join("\n"))
-      == CommandResult { stdout }
-  })
+  expect run("--range", header_text() + rows.join("\n")) == CommandResult { stdout }
 }
 
-test "--range doesn't let a limit hide a mistyped MAG" with scenarios {
+test "--range doesn't let a limit hide a mistyped MAG" {
   rows = """
     U GEM,2460702.10,14.1,0.003,V,NO,STD,105,10.593,110,11.090,1.561,na,X16382L,na
     U GEM,2460702.11,<13.0,0.003,V,NO,STD,105,10.593,110,11.090,1.561,na,X16382L,na
@@ -794,12 +711,10 @@ test "--range doesn't let a limit hide a mistyped MAG" with scenarios {
     Passed: 0 errors, 0 warnings
 
     """
-  with_tool(() => {
-    expect run_command("--range", input: header_text() + rows) == CommandResult { stdout }
-  })
+  expect run("--range", header_text() + rows) == CommandResult { stdout }
 }
 
-test "--range counts, rounds and orders limits as it does measurements" with scenarios {
+test "--range counts, rounds and orders limits as it does measurements" {
   rows = """
     u Gem,2460702.10,<14.5,0.003,V,NO,STD,105,10.593,110,11.090,1.561,na,X16382L,na
     SS CYG,2460702.11,11.2,0.003,V,NO,STD,105,10.593,110,11.090,1.561,na,X16382L,na
@@ -819,9 +734,7 @@ test "--range counts, rounds and orders limits as it does measurements" with sce
     Passed: 0 errors, 1 warning
 
     """
-  with_tool(() => {
-    expect run_command("--range", input: header_text() + rows) == CommandResult { stdout }
-  })
+  expect run("--range", header_text() + rows) == CommandResult { stdout }
 }
 
 // The model: reports are built from these choices, and judged by the spec's words alone.
@@ -879,7 +792,7 @@ fn lines_with_errors(output: Str) -> List<Text> {
   places
 }
 
-test "mixed reports match the model" (declared: Separator, rows: ModelRows) with scenarios {
+test "mixed reports match the model" (declared: Separator, rows: ModelRows) {
   var report = header_text(declared.declared)
   var bad_lines = List<Text>()
   var measurements = 0
@@ -894,17 +807,14 @@ test "mixed reports match the model" (declared: Separator, rows: ModelRows) with
     if splits and row.brightness is :limit { limits += 1 }
   }
 
-  with_tool(() => {
-    outcome = run_command("", input: report)
-    expect lines_with_errors(outcome.stdout) == bad_lines
-    expect outcome.exit_code == if bad_lines.is_empty() { 0 } else { 1 }
-    expect outcome.stdout.contains(": {measurements} measurement")
-    expect outcome.stdout.contains(", {limits} fainter-than limit")
-  })
+  outcome = run("", report)
+  expect lines_with_errors(outcome.stdout) == bad_lines
+  expect outcome.exit_code == if bad_lines.is_empty() { 0 } else { 1 }
+  expect outcome.stdout.contains(": {measurements} measurement")
+  expect outcome.stdout.contains(", {limits} fainter-than limit")
 }
 
-test "a damaged report gets a verdict, and can't control the terminal" (damage: List<(u16, u8)>)
-    with scenarios {
+test "a damaged report gets a verdict, and can't control the terminal" (damage: List<(u16, u8)>) {
   var report = concat([
     header_text(),
     good_row,
@@ -912,12 +822,10 @@ test "a damaged report gets a verdict, and can't control the terminal" (damage: 
     good_row.replace("2450702.1234", "9/10/1997 2:57 PM"),
   ])
   for (position, byte) in damage { report[Int(position) % report.size] = byte }
-  with_tool(() => {
-    outcome = run_command("--rows", input: report)
-    verdict = outcome.stdout.lines().last() else ""
-    expect (verdict.cut(':').0, outcome.exit_code) is ("Passed", 0) | ("Failed", 1)
-    expect not outcome.stdout.replace("\n", "").has_controls()
-  })
+  outcome = run("--rows", report)
+  verdict = outcome.stdout.lines().last() else ""
+  expect (verdict.cut(':').0, outcome.exit_code) is ("Passed", 0) | ("Failed", 1)
+  expect not outcome.stdout.replace("\n", "").has_controls()
 }
 
 // The model for --compare. Each choice is a way to write a field, and the number that it stands
@@ -1075,8 +983,7 @@ fn modeled_comparison(frames: [Frame]) -> (List<Text>, List<Text>) {
   (warnings, summaries)
 }
 
-test "--compare adds just what the model does, and changes nothing else" (seed: u32)
-    with scenarios {
+test "--compare adds just what the model does, and changes nothing else" (seed: u32) {
   var rng = random.new(u64(seed)), report = header_text(), frames = List<Frame>()
   for _ in 0..=rng.below(80) {
     if add_frame(edit report, edit rng) is some(frame) { frames.push(frame) }
@@ -1084,31 +991,26 @@ test "--compare adds just what the model does, and changes nothing else" (seed: 
 
   (warnings, summaries) = modeled_comparison(frames)
   arguments = if seed % 2 == 0 { "" } else { "--rows " }
-  with_tool(() => {
-    plain = run_command(arguments.trim(), input: report)
-    lines = plain.stdout.lines().map(line => "{line}")
-    (problems, summary) = (lines[..lines.size - 2], lines[lines.size - 2])
-    count = problems.count(line => line.contains(": warning: ")) + warnings.size
-    verdict = "{lines[lines.size - 1].cut(',').0}, {count.with_noun("warning")}"
-    stdout = (problems + warnings + summaries + [summary, verdict, ""]).join("\n")
-    expect run_command("{arguments}--compare", input: report) == CommandResult { ..plain, stdout }
-  })
+  plain = run(arguments.trim(), report)
+  lines = plain.stdout.lines().map(line => "{line}")
+  (problems, summary) = (lines[..lines.size - 2], lines[lines.size - 2])
+  count = problems.count(line => line.contains(": warning: ")) + warnings.size
+  verdict = "{lines[lines.size - 1].cut(',').0}, {count.with_noun("warning")}"
+  stdout = (problems + warnings + summaries + [summary, verdict, ""]).join("\n")
+  expect run("{arguments}--compare", report) == CommandResult { ..plain, stdout }
 }
 
-test "--compare never changes a damaged report's verdict or problems" (damage: List<(u16, u8)>)
-    with scenarios {
+test "--compare never changes a damaged report's verdict or problems" (damage: List<(u16, u8)>) {
   excel_row = good_row.replace("2450702.1234", "9/10/1997 2:57 PM")
   var report = concat([header_text(), "{good_row}\n".repeat(3), "#DATE=EXCEL\n", excel_row])
   for (position, byte) in damage { report[Int(position) % report.size] = byte }
-  with_tool(() => {
-    (plain, compared) = (run_command("", input: report), run_command("--compare", input: report))
-    (before, after) = (plain.stdout.lines(), compared.stdout.lines())
-    expect compared.exit_code == plain.exit_code
-    expect after[..before.size - 2] == before[..before.size - 2]
-    expect after[after.size - 2] == before[before.size - 2]
-    expect after[after.size - 1].cut(',').0 == before[before.size - 1].cut(',').0
-    expect not compared.stdout.replace("\n", "").has_controls()
-  })
+  (plain, compared) = (run("", report), run("--compare", report))
+  (before, after) = (plain.stdout.lines(), compared.stdout.lines())
+  expect compared.exit_code == plain.exit_code
+  expect after[..before.size - 2] == before[..before.size - 2]
+  expect after[after.size - 2] == before[before.size - 2]
+  expect after[after.size - 1].cut(',').0 == before[before.size - 1].cut(',').0
+  expect not compared.stdout.replace("\n", "").has_controls()
 }
 
 // The model for --range. A MAG stands for its thousandths, or for none if its row doesn't count.
@@ -1182,32 +1084,27 @@ fn modeled_ranges(sightings: [Sighting]) -> List<Text> {
   lines
 }
 
-test "--range adds just what the model does, and changes nothing else" (seed: u32) with scenarios {
+test "--range adds just what the model does, and changes nothing else" (seed: u32) {
   var rng = random.new(u64(seed)), report = header_text(), sightings = List<Sighting>()
   for _ in 0..rng.below(40) {
     if add_sighting(edit report, edit rng) is some(sighting) { sightings.push(sighting) }
   }
 
   arguments = ["", "--rows ", "--compare ", "--rows --compare "][rng.below(4)]
-  with_tool(() => {
-    plain = run_command(arguments.trim(), input: report)
-    lines = plain.stdout.lines().map(line => "{line}")
-    expected = lines[..lines.size - 2] + modeled_ranges(sightings) + lines[lines.size - 2..]
-    expect run_command("{arguments}--range", input: report)
-      == CommandResult { ..plain, stdout: expected.join("\n") + "\n" }
-  })
+  plain = run(arguments.trim(), report)
+  lines = plain.stdout.lines().map(line => "{line}")
+  expected = lines[..lines.size - 2] + modeled_ranges(sightings) + lines[lines.size - 2..]
+  expect run("{arguments}--range", report)
+    == CommandResult { ..plain, stdout: expected.join("\n") + "\n" }
 }
 
-test "--range only adds its own lines to a damaged report's" (damage: List<(u16, u8)>)
-    with scenarios {
+test "--range only adds its own lines to a damaged report's" (damage: List<(u16, u8)>) {
   var report =
     concat([header_text(), "{good_row}\n".repeat(3), good_row.replace("11.235", "<14.5")])
   for (position, byte) in damage { report[Int(position) % report.size] = byte }
-  with_tool(() => {
-    plain = run_command("--rows --compare", input: report)
-    ranged = run_command("--rows --compare --range", input: report)
-    others = ranged.stdout.lines().filter(line => not line.starts_with("range of "))
-    expect CommandResult { ..ranged, stdout: others.join("\n") + "\n" } == plain
-    expect not ranged.stdout.replace("\n", "").has_controls()
-  })
+  plain = run("--rows --compare", report)
+  ranged = run("--rows --compare --range", report)
+  others = ranged.stdout.lines().filter(line => not line.starts_with("range of "))
+  expect CommandResult { ..ranged, stdout: others.join("\n") + "\n" } == plain
+  expect not ranged.stdout.replace("\n", "").has_controls()
 }
