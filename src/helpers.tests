@@ -43,5 +43,12 @@ pub fn rows_with_stars(stars: [Str]) -> List<Text> {
   at_own_times(stars.map(fields => row_of(stars: fields)))
 }
 
+// Overwrites a byte of the report for each item of `damage`, which is a position and a new byte.
+pub fn damaged(report: Str, damage: [(u16, u8)]) -> List<u8> {
+  var bytes = copy report.bytes
+  for (position, byte) in damage { bytes[Int(position) % bytes.size] = byte }
+  bytes
+}
+
 pub fn described(problems: [Problem]) -> List<Text> { problems.map(found => found.describe()) }
 pub fn severities(problems: [Problem]) -> List<Severity> { problems.map(found => found.severity) }

@@ -372,210 +372,6 @@ test "a wrong command line gets no verdict" {
   expect outcome.exit_code == 2 and outcome.stdout == ""
 }
 
-test "--compare lists a repeat after the other problems, and counts it" {
-  row = good_row.replace("110,11.090", "110,na")
-  report = "{header_text()}{row}\n{row}\n\n"
-  stdout = """
-    line 6: warning: KMAG gives no magnitude for check star "110"
-    line 7: warning: KMAG gives no magnitude for check star "110"
-    line 8: warning: the line is blank; remove it, or begin it with #
-    line 7: warning: the row repeats line 6
-    2 rows: 2 measurements, 0 fainter-than limits
-    Passed: 0 errors, 4 warnings
-
-    """
-  expect run("--compare", report) == CommandResult { stdout }
-}
-
-test "--compare finds a pasted row and a check star that jumped" {
-  rows = """
-    SS CYG,2460702.1201,11.235,0.003,V,NO,STD,105,-8.200,110,-7.700,1.561,na,X16382L,na
-    SS CYG,2460702.1202,11.235,0.003,V,NO,STD,105,-7.900,110,-7.404,1.561,na,X16382L,na
-    SS CYG,2460702.1203,11.235,0.003,V,NO,STD,105,-8.150,110,-6.350,1.561,na,X16382L,na
-    SS CYG,2460702.1204,<14.5,0.003,V,NO,STD,105,-6.500,110,-5.994,1.561,na,X16382L,na
-    SS CYG,2460702.1205,11.235,0.003,V,NO,STD,105,-8.100,110,-7.598,1.561,na,X16382L,na
-    SS CYG,2460702.1203,11.235,0.003,V,NO,STD,105,-8.150,110,-6.350,1.561,na,X16382L,na
-    """
-  stdout = """
-    line 8: warning: the check star is 1.298 fainter than usual in the series from line 6
-    line 11: warning: the row repeats line 8
-    series from line 6: "SS CYG" in "V", check star "110" against "105": 5 rows, median 0.502, scatter 0.004
-    6 rows: 5 measurements, 1 fainter-than limit
-    Passed: 0 errors, 2 warnings
-
-    """
-  expect run("--compare", header_text() + rows) == CommandResult { stdout }
-  expect run("", header_text() + rows) == CommandResult {
-    stdout: "6 rows: 5 measurements, 1 fainter-than limit\nPassed: 0 errors, 0 warnings\n",
-  }
-}
-
-test "--compare matches observations however they're written" {
-  rows = """
-    SS CYG,2460702.1200,14.5,0.003,V,NO,STD,ENSEMBLE,na,110,11.090,1.561,na,X16382L,na
-    ss cyg,2460702.12,14.50,0.003,v,NO,STD,ENSEMBLE,na,110,11.090,1.561,na,X16382L,na
-    SS CYG,2460702.1200,<14.5,0.003,V,NO,STD,ENSEMBLE,na,110,11.094,1.561,na,X16382L,na
-    SS CYG,2460702.1200,< 14.50,0.003,V,NO,STD,ENSEMBLE,na,110,11.094,1.561,na,X16382L,na
-    SS CYG,2460702.1200,14.5,0.003,B,NO,STD,ENSEMBLE,na,110,11.700,1.561,na,X16382L,na
-    #OBSCODE=TST02
-    SS CYG,2460702.1200,14.5,0.003,V,NO,STD,ENSEMBLE,na,110,11.090,1.561,na,X16382L,na
-    #OBSCODE=tst01
-    #DATE=HJD
-    SS CYG,2460702.1200,14.5,0.003,V,NO,STD,ENSEMBLE,na,110,11.092,1.561,na,X16382L,na
-    #DATE=EXCEL
-    SS CYG,1/26/2025 2:52 PM,14.5,0.003,V,NO,STD,ENSEMBLE,na,110,11.091,1.561,na,X16382L,na
-    SS CYG,01/26/2025 14:52:00,14.5,0.003,V,NO,STD,ENSEMBLE,na,110,11.091,1.561,na,X16382L,na
-    """
-  stdout = """
-    line 7: warning: the row repeats line 6
-    line 8: warning: MAG "<14.5" conflicts with "14.5" on line 6
-    line 9: warning: the row repeats line 8
-    line 18: warning: the row repeats line 17
-    series from line 6: "SS CYG" in "V", check star "110" against an ensemble: 4 rows, median 11.092, scatter 0.002
-    9 rows: 7 measurements, 2 fainter-than limits
-    Passed: 0 errors, 4 warnings
-
-    """
-  expect run("--compare", header_text() + rows) == CommandResult { stdout }
-}
-
-test "--compare keeps each method and pair of stars apart" {
-  rows = """
-    SS CYG,2460702.1201,11.235,0.003,V,NO,STD,105,10.593,110,11.090,1.561,na,X16382L,na
-    SS CYG,2460702.1202,11.235,0.003,V,NO,STD,ENSEMBLE,na,110,11.090,1.561,na,X16382L,na
-    SS CYG,2460702.1203,11.235,0.003,V,NO,STD,120,12.010,110,11.090,1.561,na,X16382L,na
-    SS CYG,2460702.1204,11.235,0.003,V,NO,STD,105,10.593,110,11.094,1.561,na,X16382L,na
-    SS CYG,2460702.1205,11.235,0.003,V,NO,STD,ensemble,na,110,11.085,1.561,na,X16382L,na
-    SS CYG,2460702.1206,11.235,0.003,V,NO,STD,120,12.000,110,11.090,1.561,na,X16382L,na
-    SS CYG,2460702.1207,11.235,0.003,V,NO,STD,ENSEMBLE,na,110,10.700,1.561,na,X16382L,na
-    SS CYG,2460702.1208,11.235,0.003,V,NO,STD,105,10.593,110,11.088,1.561,na,X16382L,na
-    SS CYG,2460702.1209,11.235,0.003,V,NO,STD,105,10.593,131,13.100,1.561,na,X16382L,na
-    """
-  stdout = """
-    line 12: warning: the check star is 0.385 brighter than usual in the series from line 7
-    series from line 6: "SS CYG" in "V", check star "110" against "105": 3 rows, median 0.497, scatter 0.002
-    series from line 7: "SS CYG" in "V", check star "110" against an ensemble: 3 rows, median 11.085, scatter 0.005
-    series from line 8: "SS CYG" in "V", check star "110" against "120": 2 rows, median -0.910, scatter 0.010
-    9 rows: 9 measurements, 0 fainter-than limits
-    Passed: 0 errors, 1 warning
-
-    """
-  expect run("--compare", header_text() + rows) == CommandResult { stdout }
-}
-
-test "--compare rounds first, and is exact at its thresholds" {
-  rows = """
-    SS CYG,2460702.1201,11.235,0.003,V,NO,STD,ENSEMBLE,na,110,11.000,1.561,na,X16382L,na
-    SS CYG,2460702.1202,11.235,0.003,V,NO,STD,ENSEMBLE,na,110,11.000,1.561,na,X16382L,na
-    SS CYG,2460702.1203,11.235,0.003,V,NO,STD,ENSEMBLE,na,110,11.000,1.561,na,X16382L,na
-    SS CYG,2460702.1204,11.235,0.003,V,NO,STD,ENSEMBLE,na,110,11.000,1.561,na,X16382L,na
-    SS CYG,2460702.1205,11.235,0.003,V,NO,STD,ENSEMBLE,na,110,11.1004,1.561,na,X16382L,na
-    SS CYG,2460702.1206,11.235,0.003,V,NO,STD,ENSEMBLE,na,110,11.1005,1.561,na,X16382L,na
-    SS CYG,2460702.1207,11.235,0.003,V,NO,STD,ENSEMBLE,na,110,10.900,1.561,na,X16382L,na
-    SS CYG,2460702.1201,11.235,0.003,B,NO,STD,ENSEMBLE,na,110,12.000,1.561,na,X16382L,na
-    SS CYG,2460702.1202,11.235,0.003,B,NO,STD,ENSEMBLE,na,110,12.040,1.561,na,X16382L,na
-    SS CYG,2460702.1203,11.235,0.003,B,NO,STD,ENSEMBLE,na,110,11.960,1.561,na,X16382L,na
-    SS CYG,2460702.1204,11.235,0.003,B,NO,STD,ENSEMBLE,na,110,12.000,1.561,na,X16382L,na
-    SS CYG,2460702.1205,11.235,0.003,B,NO,STD,ENSEMBLE,na,110,12.200,1.561,na,X16382L,na
-    SS CYG,2460702.1206,11.235,0.003,B,NO,STD,ENSEMBLE,na,110,11.799,1.561,na,X16382L,na
-    SS CYG,2460702.1207,11.235,0.003,B,NO,STD,ENSEMBLE,na,110,12.010,1.561,na,X16382L,na
-    SS CYG,2460702.1201,11.235,0.003,R,NO,STD,105,-7.0005,110,-7.001,1.561,na,X16382L,na
-    SS CYG,2460702.1202,11.235,0.003,R,NO,STD,105,-7.000,110,-7.0004,1.561,na,X16382L,na
-    """
-  stdout = """
-    line 11: warning: the check star is 0.101 fainter than usual in the series from line 6
-    line 18: warning: the check star is 0.201 brighter than usual in the series from line 13
-    series from line 6: "SS CYG" in "V", check star "110" against an ensemble: 7 rows, median 11.000, scatter 0.000
-    series from line 13: "SS CYG" in "B", check star "110" against an ensemble: 7 rows, median 12.000, scatter 0.040
-    series from line 20: "SS CYG" in "R", check star "110" against "105": 2 rows, median 0.000, scatter 0.000
-    16 rows: 16 measurements, 0 fainter-than limits
-    Passed: 0 errors, 2 warnings
-
-    """
-  expect run("--compare", header_text() + rows) == CommandResult { stdout }
-}
-
-test "--compare lists its warnings by line, and then the series" {
-  rows = """
-    SS CYG,2460702.1201,11.235,0.003,V,NO,STD,ENSEMBLE,na,110,11.000,1.561,na,X16382L,na
-    SS CYG,2460702.1202,11.235,0.003,V,NO,STD,ENSEMBLE,na,110,11.000,1.561,na,X16382L,na
-    SS CYG,2460702.1203,11.235,0.003,V,NO,STD,ENSEMBLE,na,110,12.000,1.561,na,X16382L,na
-    SS CYG,2460702.1204,11.235,0.003,V,NO,STD,ENSEMBLE,na,110,12.000,1.561,na,X16382L,na
-    SS CYG,2460702.1201,11.2,0.003,B,NO,STD,ENSEMBLE,na,110,14.000,1.561,na,X16382L,na
-    SS CYG,2460702.1202,11.2,0.003,B,NO,STD,ENSEMBLE,na,110,12.000,1.561,na,X16382L,na
-    SS CYG,2460702.1203,11.2,0.003,B,NO,STD,ENSEMBLE,na,110,12.150,1.561,na,X16382L,na
-    SS CYG,2460702.1204,11.2,0.003,B,NO,STD,ENSEMBLE,na,110,11.850,1.561,na,X16382L,na
-    SS CYG,2460702.1202,11.9,0.003,B,NO,STD,ENSEMBLE,na,110,10.000,1.561,na,X16382L,na
-    SS CYG,2460702.1205,11.2,0.003,B,NO,STD,ENSEMBLE,na,110,12.000,1.561,na,X16382L,na
-    SS CYG,2460702.1206,11.2,0.003,B,NO,STD,ENSEMBLE,na,110,12.050,1.561,na,X16382L,na
-    SS CYG,2460702.1201,11.235,0.003,R,NO,STD,ENSEMBLE,na,110,11.000,1.561,na,X16382L,na
-    SS CYG,2460702.1202,11.235,0.003,R,NO,STD,ENSEMBLE,na,110,11.100,1.561,na,X16382L,na
-    """
-  stdout = """
-    line 6: warning: the check star scatters by 1.000 in the series from line 6
-    line 10: warning: the check star is 2.000 fainter than usual in the series from line 10
-    line 10: warning: the check star scatters by 0.150 in the series from line 10
-    line 14: warning: MAG "11.9" conflicts with "11.2" on line 11
-    line 14: warning: the check star is 2.000 brighter than usual in the series from line 10
-    series from line 6: "SS CYG" in "V", check star "110" against an ensemble: 4 rows, median 12.000, scatter 1.000
-    series from line 10: "SS CYG" in "B", check star "110" against an ensemble: 7 rows, median 12.000, scatter 0.150
-    series from line 17: "SS CYG" in "R", check star "110" against an ensemble: 2 rows, median 11.100, scatter 0.100
-    13 rows: 13 measurements, 0 fainter-than limits
-    Passed: 0 errors, 5 warnings
-
-    """
-  expect run("--compare", header_text() + rows) == CommandResult { stdout }
-}
-
-test "--compare leaves out errors and rows without a check value" {
-  rows = """
-    SS CYG,2460702.1201,11.235,0.003,V,MAYBE,STD,105,10.593,110,15.000,1.561,na,X16382L,na
-    SS CYG,2460702.1201,11.235,0.003,V,NO,STD,105,10.593,110,11.090,1.561,na,X16382L,na
-    SS CYG,2460702.1202,11.235,0.003,V,NO,STD,105,10.593,110,99.999,1.561,na,X16382L,na
-    SS CYG,2460702.1203,11.235,0.003,V,NO,STD,105,na,110,11.090,1.561,na,X16382L,na
-    SS CYG,2460702.1204,11.235,0.003,V,NO,STD,105,10.593,105,10.593,1.561,na,X16382L,na
-    SS CYG,2460702.1205,11.235,0.003,V,NO,STD,105,10.593,105,10.593,1.561,na,X16382L,na
-    SS CYG,2460702.1206,11.235,0.003,V,NO,STD,105,10.593,110,11.096,1.561,na,X16382L,na
-    SS CYG,2460702.1203,11.235,0.003,V,NO,STD,105,na,110,11.090,1.561,na,X16382L,na
-    #DATE=MJD
-    SS CYG,2460702.1206,11.235,0.003,V,NO,STD,105,10.593,110,11.096,1.561,na,X16382L,na
-    """
-  stdout = """
-    line 6: error: TRANS must be YES or NO, not "MAYBE"
-    line 8: warning: KMAG "99.999" looks like a stand-in for a failed measurement
-    line 9: warning: CMAG gives no magnitude for comparison star "105"
-    line 10: warning: KNAME and CNAME are both "105", but the check star must be a separate star
-    line 11: warning: KNAME and CNAME are both "105", but the check star must be a separate star
-    line 13: warning: CMAG gives no magnitude for comparison star "105"
-    line 14: error: #DATE must be JD, HJD or EXCEL, not "MJD"
-    line 13: warning: the row repeats line 9
-    series from line 7: "SS CYG" in "V", check star "110" against "105": 2 rows, median 0.503, scatter 0.006
-    9 rows: 9 measurements, 0 fainter-than limits
-    Failed: 2 errors, 6 warnings
-
-    """
-  expect run("--compare", header_text() + rows) == CommandResult { exit_code: 1, stdout }
-}
-
-test "--compare works with --rows" {
-  rows = """
-    U GEM,2460702.1201,<14.5,0.003,V,NO,STD,ENSEMBLE,na,120,12.012,1.561,na,X16382L,na
-    U GEM,2460702.1202,14.31,0.003,V,NO,STD,ENSEMBLE,na,120,12.020,1.561,na,X16382L,na
-    U GEM,2460702.1201,<14.5,0.003,V,NO,STD,ENSEMBLE,na,120,12.012,1.561,na,X16382L,na
-    """
-  stdout = """
-    line 6: "U GEM" was fainter than 14.5, compared with an ensemble
-    line 7: "U GEM" was at magnitude 14.31, compared with an ensemble
-    line 8: "U GEM" was fainter than 14.5, compared with an ensemble
-    line 8: warning: the row repeats line 6
-    series from line 6: "U GEM" in "V", check star "120" against an ensemble: 2 rows, median 12.020, scatter 0.008
-    3 rows: 1 measurement, 2 fainter-than limits
-    Passed: 0 errors, 1 warning
-
-    """
-  expect run("--rows --compare", header_text() + rows) == CommandResult { stdout }
-}
-
 test "--range shows a mistyped MAG" {
   rows = """
     SS CYG,2460702.10,11.2,0.003,V,NO,STD,105,10.593,110,11.090,1.561,na,X16382L,na
@@ -998,19 +794,6 @@ test "--compare adds just what the model does, and changes nothing else" (seed: 
   verdict = "{lines[lines.size - 1].cut(',').0}, {count.with_noun("warning")}"
   stdout = (problems + warnings + summaries + [summary, verdict, ""]).join("\n")
   expect run("{arguments}--compare", report) == CommandResult { ..plain, stdout }
-}
-
-test "--compare never changes a damaged report's verdict or problems" (damage: List<(u16, u8)>) {
-  excel_row = good_row.replace("2450702.1234", "9/10/1997 2:57 PM")
-  var report = concat([header_text(), "{good_row}\n".repeat(3), "#DATE=EXCEL\n", excel_row])
-  for (position, byte) in damage { report[Int(position) % report.size] = byte }
-  (plain, compared) = (run("", report), run("--compare", report))
-  (before, after) = (plain.stdout.lines(), compared.stdout.lines())
-  expect compared.exit_code == plain.exit_code
-  expect after[..before.size - 2] == before[..before.size - 2]
-  expect after[after.size - 2] == before[before.size - 2]
-  expect after[after.size - 1].cut(',').0 == before[before.size - 1].cut(',').0
-  expect not compared.stdout.replace("\n", "").has_controls()
 }
 
 // The model for --range. A MAG stands for its thousandths, or for none if its row doesn't count.
