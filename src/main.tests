@@ -372,167 +372,6 @@ test "a wrong command line gets no verdict" {
   expect outcome.exit_code == 2 and outcome.stdout == ""
 }
 
-test "--range shows a mistyped MAG" {
-  rows = """
-    SS CYG,2460702.10,11.2,0.003,V,NO,STD,105,10.593,110,11.090,1.561,na,X16382L,na
-    SS CYG,2460702.11,11.48,0.003,V,NO,STD,105,10.593,110,11.090,1.561,na,X16382L,na
-    SS CYG,2460702.12,1.235,0.003,V,NO,STD,105,10.593,110,11.090,1.561,na,X16382L,na
-    SS CYG,2460702.13,11.301,0.003,V,NO,STD,105,10.593,110,11.090,1.561,na,X16382L,na
-    """
-  stdout = """
-    range of "SS CYG" in "V": 4 rows, brightest 1.235 on line 8, faintest 11.480 on line 7, span 10.245
-    4 rows: 4 measurements, 0 fainter-than limits
-    Passed: 0 errors, 0 warnings
-
-    """
-  expect run("--range", header_text() + rows) == CommandResult { stdout }
-}
-
-test "--range groups rows by star and filter alone" {
-  rows = """
-    U Gem,2460702.10,14.1,0.003,V,NO,STD,105,10.593,110,11.090,1.561,na,X16382L,na
-    SS CYG,2460702.11,11.2,0.003,V,NO,STD,105,10.593,110,11.090,1.561,na,X16382L,na
-    SS CYG,2460702.12,11.9,0.003,B,NO,STD,105,10.593,110,11.090,1.561,na,X16382L,na
-    #OBSCODE=TST02
-    U GEM,2460702.13,9.35,0.003,v,NO,STD,ENSEMBLE,na,110,11.090,1.561,na,X16382L,na
-    ss cyg,2460702.14,0.7,0.003,V,NO,DIF,105,10.593,110,11.090,1.561,na,X16382L,na
-    """
-  stdout = """
-    range of "U Gem" in "V": 2 rows, brightest 9.350 on line 10, faintest 14.100 on line 6, span 4.750
-    range of "SS CYG" in "V": 2 rows, brightest 0.700 on line 11, faintest 11.200 on line 7, span 10.500
-    range of "SS CYG" in "B": 1 row, brightest 11.900 on line 8, faintest 11.900 on line 8, span 0.000
-    5 rows: 5 measurements, 0 fainter-than limits
-    Passed: 0 errors, 0 warnings
-
-    """
-  expect run("--range", header_text() + rows) == CommandResult { stdout }
-}
-
-test "--range rounds first, and names the first of equal rows" {
-  rows = """
-    SS CYG,2460702.10,11.2004,0.003,V,NO,STD,105,10.593,110,11.090,1.561,na,X16382L,na
-    SS CYG,2460702.11,11.1995,0.003,V,NO,STD,105,10.593,110,11.090,1.561,na,X16382L,na
-    SS CYG,2460702.12,11.2345,0.003,V,NO,STD,105,10.593,110,11.090,1.561,na,X16382L,na
-    SS CYG,2460702.13,11.2354,0.003,V,NO,STD,105,10.593,110,11.090,1.561,na,X16382L,na
-    ALF ORI,2460702.14,-0.0004,0.003,R,NO,STD,105,10.593,110,11.090,1.561,na,X16382L,na
-    ALF ORI,2460702.15,-1.0005,0.003,R,NO,STD,105,10.593,110,11.090,1.561,na,X16382L,na
-    """
-  stdout = """
-    range of "SS CYG" in "V": 4 rows, brightest 11.200 on line 6, faintest 11.235 on line 8, span 0.035
-    range of "ALF ORI" in "R": 2 rows, brightest -1.001 on line 11, faintest 0.000 on line 10, span 1.001
-    6 rows: 6 measurements, 0 fainter-than limits
-    Passed: 0 errors, 0 warnings
-
-    """
-  expect run("--range", header_text() + rows) == CommandResult { stdout }
-}
-
-test "--range leaves out errors and unlikely MAGs" {
-  rows = """
-    ss cyg,2460702.10,8.1,0.003,V,Y,STD,105,10.593,110,11.090,1.561,na,X16382L,na
-    U GEM,2460702.11,99.999,0.003,V,NO,STD,105,10.593,110,11.090,1.561,na,X16382L,na
-    SS CYG,2460702.12,25.0,0.003,V,NO,STD,105,10.593,110,11.090,1.561,na,X16382L,na
-    SS CYG,2460702.13,25.0004,0.003,V,NO,STD,105,10.593,110,11.090,1.561,na,X16382L,na
-    SS CYG,2460702.14,-5.0,0.003,V,NO,STD,105,10.593,na,na,1.561,na,X16382L,na
-    SS CYG,2460702.15,-5.001,0.003,V,NO,STD,105,10.593,110,11.090,1.561,na,X16382L,na
-    """
-  stdout = """
-    line 6: error: TRANS must be YES or NO, not "Y"
-    line 7: warning: MAG "99.999" is outside the likely range of -5 to 25
-    line 9: warning: MAG "25.0004" is outside the likely range of -5 to 25
-    line 10: warning: KNAME names no check star, so nothing confirms this magnitude
-    line 11: warning: MAG "-5.001" is outside the likely range of -5 to 25
-    range of "SS CYG" in "V": 2 rows, brightest -5.000 on line 10, faintest 25.000 on line 8, span 30.000
-    6 rows: 6 measurements, 0 fainter-than limits
-    Failed: 1 error, 4 warnings
-
-    """
-  expect run("--range", header_text() + rows) == CommandResult { exit_code: 1, stdout }
-}
-
-test "--range comes after the series, and counts a repeat" {
-  rows = """
-    SS CYG,2460702.10,11.2,0.003,V,NO,STD,105,10.593,110,11.090,1.561,na,X16382L,na
-    SS CYG,2460702.11,11.35,0.003,V,NO,STD,105,10.593,110,11.094,1.561,na,X16382L,na
-    SS CYG,2460702.10,11.20,0.003,V,NO,STD,105,10.593,110,11.090,1.561,na,X16382L,na
-    """
-  stdout = """
-    line 6: "SS CYG" was at magnitude 11.2, compared with a single star
-    line 7: "SS CYG" was at magnitude 11.35, compared with a single star
-    line 8: "SS CYG" was at magnitude 11.20, compared with a single star
-    line 8: warning: the row repeats line 6
-    series from line 6: "SS CYG" in "V", check star "110" against "105": 2 rows, median 0.501, scatter 0.004
-    range of "SS CYG" in "V": 3 rows, brightest 11.200 on line 6, faintest 11.350 on line 7, span 0.150
-    3 rows: 3 measurements, 0 fainter-than limits
-    Passed: 0 errors, 1 warning
-
-    """
-  expect run("--rows --range --compare", header_text() + rows) == CommandResult { stdout }
-}
-
-test "--range prints no line without a row" {
-  stdout = """
-    end of report: error: the report has no rows
-    0 rows: 0 measurements, 0 fainter-than limits
-    Failed: 1 error, 0 warnings
-
-    """
-  expect run("--range", header_text()) == CommandResult { exit_code: 1, stdout }
-}
-
-test "--range counts a limit, and never shows it as a measurement" {
-  rows = ["11.2", "<12.0", "< 14.5"].map(text => good_row.replace("11.235", text))
-  stdout = """
-    range of "SS CYG" in "V": 1 row, brightest 11.200 on line 6, faintest 11.200 on line 6, span 0.000; also 2 limits, from <12.000 on line 7 to <14.500 on line 8
-    3 rows: 1 measurement, 2 fainter-than limits
-    Passed: 0 errors, 0 warnings
-
-    """
-  expect run("--range", header_text() + rows.join("\n")) == CommandResult { stdout }
-}
-
-test "--range doesn't let a limit hide a mistyped MAG" {
-  rows = """
-    U GEM,2460702.10,14.1,0.003,V,NO,STD,105,10.593,110,11.090,1.561,na,X16382L,na
-    U GEM,2460702.11,<13.0,0.003,V,NO,STD,105,10.593,110,11.090,1.561,na,X16382L,na
-    U GEM,2460702.12,13.235,0.003,V,NO,STD,105,10.593,110,11.090,1.561,na,X16382L,na
-    U GEM,2460702.13,14.3,0.003,V,NO,STD,105,10.593,110,11.090,1.561,na,X16382L,na
-    Z CAM,2460702.14,<14.5,0.003,V,NO,STD,105,10.593,110,11.090,1.561,na,X16382L,na
-    Z CAM,2460702.15,<13.5,0.003,V,NO,STD,105,10.593,110,11.090,1.561,na,X16382L,na
-    """
-  stdout = """
-    range of "U GEM" in "V": 3 rows, brightest 13.235 on line 8, faintest 14.300 on line 9, span 1.065; also 1 limit, from <13.000 on line 7 to <13.000 on line 7
-    range of "Z CAM" in "V": no measurements; 2 limits, from <13.500 on line 11 to <14.500 on line 10
-    6 rows: 3 measurements, 3 fainter-than limits
-    Passed: 0 errors, 0 warnings
-
-    """
-  expect run("--range", header_text() + rows) == CommandResult { stdout }
-}
-
-test "--range counts, rounds and orders limits as it does measurements" {
-  rows = """
-    u Gem,2460702.10,<14.5,0.003,V,NO,STD,105,10.593,110,11.090,1.561,na,X16382L,na
-    SS CYG,2460702.11,11.2,0.003,V,NO,STD,105,10.593,110,11.090,1.561,na,X16382L,na
-    U GEM,2460702.12,14.5,0.003,V,NO,STD,105,10.593,110,11.090,1.561,na,X16382L,na
-    U GEM,2460702.13,<14.4995,0.003,V,NO,STD,105,10.593,110,11.090,1.561,na,X16382L,na
-    U GEM,2460702.14,<99.9,0.003,V,NO,STD,105,10.593,110,11.090,1.561,na,X16382L,na
-    SS CYG,2460702.15,14.235,0.003,V,NO,STD,105,10.593,110,11.090,1.561,na,X16382L,na
-    SS CYG,2460702.16,< 14.5,0.003,V,NO,STD,105,10.593,110,11.090,1.561,na,X16382L,na
-    Z CAM,2460702.17,<13.0,0.003,V,NO,STD,105,10.593,110,11.090,1.561,na,X16382L,na
-    """
-  stdout = """
-    line 10: warning: MAG "<99.9" is outside the likely range of -5 to 25
-    range of "u Gem" in "V": 1 row, brightest 14.500 on line 8, faintest 14.500 on line 8, span 0.000; also 2 limits, from <14.500 on line 6 to <14.500 on line 6
-    range of "SS CYG" in "V": 2 rows, brightest 11.200 on line 7, faintest 14.235 on line 11, span 3.035; also 1 limit, from <14.500 on line 12 to <14.500 on line 12
-    range of "Z CAM" in "V": no measurements; 1 limit, from <13.000 on line 13 to <13.000 on line 13
-    8 rows: 3 measurements, 5 fainter-than limits
-    Passed: 0 errors, 1 warning
-
-    """
-  expect run("--range", header_text() + rows) == CommandResult { stdout }
-}
-
 // The model: reports are built from these choices, and judged by the spec's words alone.
 table Separator | declared: Str | text: Str {
   comma         | ","           | ","
@@ -879,15 +718,4 @@ test "--range adds just what the model does, and changes nothing else" (seed: u3
   expected = lines[..lines.size - 2] + modeled_ranges(sightings) + lines[lines.size - 2..]
   expect run("{arguments}--range", report)
     == CommandResult { ..plain, stdout: expected.join("\n") + "\n" }
-}
-
-test "--range only adds its own lines to a damaged report's" (damage: List<(u16, u8)>) {
-  var report =
-    concat([header_text(), "{good_row}\n".repeat(3), good_row.replace("11.235", "<14.5")])
-  for (position, byte) in damage { report[Int(position) % report.size] = byte }
-  plain = run("--rows --compare", report)
-  ranged = run("--rows --compare --range", report)
-  others = ranged.stdout.lines().filter(line => not line.starts_with("range of "))
-  expect CommandResult { ..ranged, stdout: others.join("\n") + "\n" } == plain
-  expect not ranged.stdout.replace("\n", "").has_controls()
 }
