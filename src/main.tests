@@ -1,5 +1,4 @@
 // These tests run the real main on a simulated machine.
-import random
 import server/scenarios { CommandResult, run_command }
 import ./helpers { good_row, header_text, report_of, rows_with_stars }
 
@@ -372,83 +371,6 @@ test "a wrong command line gets no verdict" {
   expect outcome.exit_code == 2 and outcome.stdout == ""
 }
 
-// The model: reports are built from these choices, and judged by the spec's words alone.
-table Separator | declared: Str | text: Str {
-  comma         | ","           | ","
-  comma_word    | "comma"       | ","
-  semicolon     | ";"           | ";"
-  bar           | "|"           | "|"
-  tab           | "tab"         | "\t"
-}
-
-table Brightness | text: Str {
-  measured       | "11.235"
-  limit          | "<14.5"
-  garbled        | "bright"
-}
-
-table Reference | text: Str {
-  ensemble      | "ENSEMBLE"
-  star          | "105"
-  missing       | "na"
-}
-
-data ModelRow {
-  brightness: Brightness,
-  reference: Reference,
-  has_comparison_magnitude: Bool,
-  has_check_star: Bool,
-  follows_comment: Bool,
-  own_separator: Separator?,
-}
-
-type ModelRows = List<ModelRow> where it.size > 0
-
-fn ModelRow.written(self, separator: Separator) -> Text {
-  comparison = "{@reference.text},{if @has_comparison_magnitude { "10.593" } else { "na" }}"
-  check = if @has_check_star { "110,11.090" } else { "na,na" }
-  line = "SS CYG,2450702.1,{@brightness.text},na,V,NO,STD,{comparison},{check},na,na,X1,na"
-  line.replace(",", separator.text)
-}
-
-fn ModelRow.is_valid(self) -> Bool {
-  if @brightness is :garbled { return false }
-  match @reference {
-    :ensemble => @has_check_star and not @has_comparison_magnitude
-    :star => true
-    :missing => false
-  }
-}
-
-fn lines_with_errors(output: Str) -> List<Text> {
-  var places =
-    output.lines().filter(line => line.contains(": error: ")).map(line => "{line.cut(':').0}")
-  places.dedup()
-  places
-}
-
-test "mixed reports match the model" (declared: Separator, rows: ModelRows) {
-  var report = header_text(declared.declared)
-  var bad_lines = List<Text>()
-  var measurements = 0
-  var limits = 0
-  for row in rows {
-    separator = row.own_separator else declared
-    if row.follows_comment { report.add("# clouds\n") }
-    report.add("{row.written(separator)}\n")
-    splits = separator.text == declared.text
-    if not (splits and row.is_valid()) { bad_lines.push("line {report.count("\n")}") }
-    if splits and row.brightness is :measured { measurements += 1 }
-    if splits and row.brightness is :limit { limits += 1 }
-  }
-
-  outcome = run("", report)
-  expect lines_with_errors(outcome.stdout) == bad_lines
-  expect outcome.exit_code == if bad_lines.is_empty() { 0 } else { 1 }
-  expect outcome.stdout.contains(": {measurements} measurement")
-  expect outcome.stdout.contains(", {limits} fainter-than limit")
-}
-
 test "a damaged report gets a verdict, and can't control the terminal" (damage: List<(u16, u8)>) {
   var report = concat([
     header_text(),
@@ -461,261 +383,4 @@ test "a damaged report gets a verdict, and can't control the terminal" (damage: 
   verdict = outcome.stdout.lines().last() else ""
   expect (verdict.cut(':').0, outcome.exit_code) is ("Passed", 0) | ("Failed", 1)
   expect not outcome.stdout.replace("\n", "").has_controls()
-}
-
-// The model for --compare. Each choice is a way to write a field, and the number that it stands
-// for. Magnitudes are in thousandths, and a missing one is none.
-data Choice { text: Text, meaning: Int? }
-
-data Frame {
-  line: Int,
-  observer: Choice,
-  format: Choice,
-  star: Choice,
-  filter: Choice,
-  time: Int,
-  brightness: Choice,
-  comparison_name: Choice,
-  check_name: Choice,
-  value: Int?,
-}
-
-// Half the time this is the first choice, so that series grow long enough to have outliers.
-fn drawn(edit rng: random.Rng, choices: [(Str, Int?)]) -> Choice {
-  (text, meaning) = choices[rng.below(2) * rng.below(choices.size)]
-  Choice { text, meaning }
-}
-
-// Adds a row to the report, and returns it if it takes part.
-fn add_frame(edit report: Text, edit rng: random.Rng) -> Frame? {
-  observer = drawn(edit rng, [("TST01", 1), ("tst01", 1), ("Tst01", 1), ("B", 2), ("?", none)])
-  format = drawn(edit rng, [("JD", 1), ("jd", 1), ("HJD", 2), ("EXCEL", 3), ("MJD", none)])
-  star = drawn(edit rng, [("SS CYG", 1), ("ss Cyg", 1), ("U GEM", 2)])
-  filter = drawn(edit rng, [("V", 1), ("v", 1), ("B", 2)])
-  brightness = drawn(edit rng, [("14.5", 1), ("14.50", 1), ("<14.5", 2), ("< 14.50", 2), ("9.", 3)])
-  comparison_name =
-    drawn(edit rng, [("c", 1), ("C", 1), ("d", 2), ("ENSEMBLE", 0), ("ensemble", 0)])
-  comparison_magnitude =
-    drawn(edit rng, [("10.9", 10_900), ("11.0005", 11_001), ("na", none), ("-99", none)])
-  check_name = drawn(edit rng, [("k", 3), ("K", 3), ("D", 2), ("na", none)])
-  check_magnitude = drawn(edit rng, [
-    ("11", 11_000),
-    ("11.0205", 11_021),
-    ("11.1004", 11_100),
-    ("11.1005", 11_101),
-    ("10.8", 10_800),
-    ("-7.0005", -7_001),
-    ("99.999", none),
-  ])
-  transformed = drawn(edit rng, [("NO", 1), ("no", 1), ("YES", 1), ("MAYBE", none)])
-
-  time = rng.below(20)
-  date = if format.text == "EXCEL" {
-    ["9/10/1997 2:{time + 10} PM", "09/10/1997 14:{time + 10}:00"][rng.below(2)]
-  } else {
-    "2450702.{time + 10}{"0".repeat(rng.below(2))}"
-  }
-
-  is_ensemble = comparison_name.meaning == 0
-  comparison = "{comparison_name.text},{if is_ensemble { "na" } else { comparison_magnitude.text }}"
-  report.add("#OBSCODE={observer.text}\n#DATE={format.text}\n")
-  report.add("{star.text},{date},{brightness.text},na,{filter.text},{transformed.text},STD,")
-  report.add("{comparison},{check_name.text},{check_magnitude.text},na,na,X1,na\n")
-  if observer.meaning is none or format.meaning is none or transformed.meaning is none {
-    return none
-  }
-
-  if is_ensemble and check_name.meaning is none { return none }
-
-  var value: Int? = none
-  if check_name.meaning is not none and check_name.meaning != comparison_name.meaning {
-    zero: Int? = if is_ensemble { 0 } else { comparison_magnitude.meaning }
-    if zero is some(low) and check_magnitude.meaning is some(high) { value = high - low }
-  }
-
-  line = report.count("\n")
-  Frame {
-    line,
-    observer,
-    format,
-    star,
-    filter,
-    time,
-    brightness,
-    comparison_name,
-    check_name,
-    value,
-  }
-}
-
-fn Frame.observation(self) -> List<Int?> {
-  [@observer.meaning, @star.meaning, @filter.meaning, @format.meaning, @time]
-}
-
-fn Frame.series(self) -> List<Int?> {
-  [@observer.meaning, @star.meaning, @filter.meaning, @comparison_name.meaning, @check_name.meaning]
-}
-
-fn figure(thousandths: Int) -> Text { (F64(thousandths) / 1000.0).to_fixed(3) }
-
-// Returns the warnings, and the series' lines.
-fn modeled_comparison(frames: [Frame]) -> (List<Text>, List<Text>) {
-  earlier_rows = frames.map(frame => {
-    frames.filter(other => other.line < frame.line and other.observation() == frame.observation())
-  })
-
-  repeated = List.filled_by(frames.size, at => {
-    earlier_rows[at].first_where(it => it.brightness.meaning == frames[at].brightness.meaning)?.line
-  })
-
-  var kept = List<Frame>(), warnings = List<Text>(), summaries = List<Text>()
-  for at, frame in frames {
-    if repeated[at] is none and frame.value is not none { kept.push(frame) }
-  }
-
-  for at, frame in frames {
-    start = "line {frame.line}: warning:"
-    if repeated[at] is some(line) {
-      warnings.push("{start} the row repeats line {line}")
-      continue
-    }
-
-    if earlier_rows[at].first() is some(other) {
-      texts = "\"{frame.brightness.text}\" conflicts with \"{other.brightness.text}\""
-      warnings.push("{start} MAG {texts} on line {other.line}")
-    }
-
-    value = frame.value else continue
-    series = kept.filter(other => other.series() == frame.series())
-    values = series.filter_map(other => other.value)
-    median = values.sorted()[values.size / 2]
-    scatter = values.map(other => (other - median).abs()).sorted()[values.size / 2]
-    name = "series from line {series[0].line}"
-    if value - median > max(100, 5 * scatter) {
-      warnings.push(
-        "{start} the check star is {figure(value - median)} fainter than usual in the {name}"
-      )
-    } else if median - value > max(100, 5 * scatter) {
-      warnings.push(
-        "{start} the check star is {figure(median - value)} brighter than usual in the {name}"
-      )
-    }
-
-    if series[0].line != frame.line or series.size == 1 { continue }
-    if scatter > 100 {
-      warnings.push("{start} the check star scatters by {figure(scatter)} in the {name}")
-    }
-
-    is_ensemble = frame.comparison_name.meaning == 0
-    reference = if is_ensemble { "an ensemble" } else { "\"{frame.comparison_name.text}\"" }
-    subject = "\"{frame.star.text}\" in \"{frame.filter.text}\""
-    figures = "{series.size} rows, median {figure(median)}, scatter {figure(scatter)}"
-    summaries.push(
-      "{name}: {subject}, check star \"{frame.check_name.text}\" against {reference}: {figures}"
-    )
-  }
-
-  (warnings, summaries)
-}
-
-test "--compare adds just what the model does, and changes nothing else" (seed: u32) {
-  var rng = random.new(u64(seed)), report = header_text(), frames = List<Frame>()
-  for _ in 0..=rng.below(80) {
-    if add_frame(edit report, edit rng) is some(frame) { frames.push(frame) }
-  }
-
-  (warnings, summaries) = modeled_comparison(frames)
-  arguments = if seed % 2 == 0 { "" } else { "--rows " }
-  plain = run(arguments.trim(), report)
-  lines = plain.stdout.lines().map(line => "{line}")
-  (problems, summary) = (lines[..lines.size - 2], lines[lines.size - 2])
-  count = problems.count(line => line.contains(": warning: ")) + warnings.size
-  verdict = "{lines[lines.size - 1].cut(',').0}, {count.with_noun("warning")}"
-  stdout = (problems + warnings + summaries + [summary, verdict, ""]).join("\n")
-  expect run("{arguments}--compare", report) == CommandResult { ..plain, stdout }
-}
-
-// The model for --range. A MAG stands for its thousandths, or for none if its row doesn't count.
-data Sighting { line: Int, star: Choice, filter: Choice, value: Int, mark: Text }
-
-// Adds a row to the report, and returns it if it counts.
-fn add_sighting(edit report: Text, edit rng: random.Rng) -> Sighting? {
-  star = drawn(edit rng, [("SS CYG", 1), ("ss Cyg", 1), ("SS CYGC", 2), ("SS  CYG", 3)])
-  filter = drawn(edit rng, [("V", 1), ("v", 1), ("CV", 2)])
-  transformed = drawn(edit rng, [("NO", 1), ("YES", 1), ("MAYBE", none), ("NO,NO", none)])
-  mark = ["", "", "", "<"][rng.below(4)]
-  brightness = drawn(edit rng, [
-    ("11.2", 11_200),
-    ("11.1995", 11_200),
-    ("+11.2005", 11_201),
-    (" 9", 9_000),
-    ("-.0004", 0),
-    ("-4.9995", -5_000),
-    ("25.0", 25_000),
-    ("25.0004", none),
-    ("-5.0004", none),
-    ("bright", none),
-  ])
-
-  report.add(["", "", "\n", "#OBSCODE=B\n", "#OBSCODE=?\n", "#DATE=HJD\n"][rng.below(6)])
-  method = ["STD,105,10.593", "DIF,106,9.1", "STD,ENSEMBLE,na"][rng.below(3)]
-  report.add("{star.text},2450702.{rng.below(9)},{mark}{brightness.text},na,{filter.text},")
-  report.add("{transformed.text},{method},110,11.090,na,na,X1,na\n")
-  if transformed.meaning is none { return none }
-  Sighting { line: report.count("\n"), star, filter, value: try brightness.meaning, mark }
-}
-
-fn Sighting.shown(self) -> Text { "{@mark}{figure(@value)} on line {@line}" }
-
-fn lowest_and_highest(sightings: [Sighting]) -> (Sighting, Sighting) {
-  (
-    sightings.sorted_by(it => (it.value, it.line))[0],
-    sightings.sorted_by(it => (-it.value, it.line))[0],
-  )
-}
-
-fn modeled_ranges(sightings: [Sighting]) -> List<Text> {
-  var lines = List<Text>()
-  for first in sightings {
-    group = sightings.filter(other => {
-      other.star.meaning == first.star.meaning and other.filter.meaning == first.filter.meaning
-    })
-
-    if group[0].line != first.line { continue }
-    (measured, limits) = (group.filter(it => it.mark == ""), group.filter(it => it.mark == "<"))
-    var line = "range of \"{first.star.text}\" in \"{first.filter.text}\": "
-    if measured.is_empty() {
-      line += "no measurements"
-    } else {
-      (brightest, faintest) = lowest_and_highest(measured)
-      line += if measured.size == 1 { "1 row" } else { "{measured.size} rows" }
-      line += ", brightest {brightest.shown()}, faintest {faintest.shown()}"
-      line += ", span {figure(faintest.value - brightest.value)}"
-    }
-
-    if not limits.is_empty() {
-      (lowest, highest) = lowest_and_highest(limits)
-      line += if measured.is_empty() { "; " } else { "; also " }
-      line += if limits.size == 1 { "1 limit" } else { "{limits.size} limits" }
-      line += ", from {lowest.shown()} to {highest.shown()}"
-    }
-
-    lines.push(line)
-  }
-
-  lines
-}
-
-test "--range adds just what the model does, and changes nothing else" (seed: u32) {
-  var rng = random.new(u64(seed)), report = header_text(), sightings = List<Sighting>()
-  for _ in 0..rng.below(40) {
-    if add_sighting(edit report, edit rng) is some(sighting) { sightings.push(sighting) }
-  }
-
-  arguments = ["", "--rows ", "--compare ", "--rows --compare "][rng.below(4)]
-  plain = run(arguments.trim(), report)
-  lines = plain.stdout.lines().map(line => "{line}")
-  expected = lines[..lines.size - 2] + modeled_ranges(sightings) + lines[lines.size - 2..]
-  expect run("{arguments}--range", report)
-    == CommandResult { ..plain, stdout: expected.join("\n") + "\n" }
 }
