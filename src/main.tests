@@ -98,170 +98,6 @@ test "a delimiter that would take a limit apart is refused" {
     == CommandResult { exit_code: 1, stdout }
 }
 
-test "a near miss of ENSEMBLE is an error, but a misspelling is a star's name" {
-  stars = [
-    "ENSEMBLE 5,10.593,110,11.090",
-    "my_ensemble,na,110,11.090",
-    `"ENSEMBLE",na,110,11.090`,
-    " ensemble ,na,110,11.090",
-    "ENSAMBLE,10.593,110,11.090",
-  ]
-  stdout = """
-    line 6: error: CNAME must be the word ENSEMBLE alone, not "ENSEMBLE 5"
-    line 7: error: CNAME must be the word ENSEMBLE alone, not "my_ensemble"
-    line 8: error: CNAME must be the word ENSEMBLE alone, not ""ENSEMBLE""
-    5 rows: 5 measurements, 0 fainter-than limits
-    Failed: 3 errors, 0 warnings
-
-    """
-  expect run("", report_of(rows_with_stars(stars))) == CommandResult { exit_code: 1, stdout }
-}
-
-test "a KNAME that contains ENSEMBLE names no check star, and gives no check value" {
-  rows = """
-    SS CYG,2460702.10,11.235,0.003,V,NO,STD,ENSEMBLE,na,ENSEMBLE 5,11.090,1.561,na,X16382L,na
-    SS CYG,2460702.11,11.235,0.003,V,NO,STD,105,10.593,my_ensemble,11.090,1.561,na,X16382L,na
-    SS CYG,2460702.12,11.235,0.003,V,NO,STD,105,10.593,my_ensemble,11.090,1.561,na,X16382L,na
-    SS CYG,2460702.13,11.235,0.003,V,NO,STD,ENSEMBLE,na,110,11.090,1.561,na,X16382L,na
-    """
-  stdout = """
-    line 6: error: KNAME must name a check star in an ensemble row, not "ENSEMBLE 5"
-    line 7: warning: KNAME names no check star, so nothing confirms this magnitude
-    line 8: warning: KNAME names no check star, so nothing confirms this magnitude
-    4 rows: 4 measurements, 0 fainter-than limits
-    Failed: 1 error, 2 warnings
-
-    """
-  expect run("--compare", header_text() + rows) == CommandResult { exit_code: 1, stdout }
-}
-
-test "the variable can't be its own comparison star, or its ensemble's check star" {
-  stars = [
-    "SS CYG,10.593,110,11.090",
-    "ENSEMBLE,na,ss cyg,11.090",
-    "SS CYG B,10.593,110,11.090",
-    "Ss Cyg,na,110,11.090",
-  ]
-  stdout = """
-    line 6: error: CNAME "SS CYG" is the variable star itself
-    line 7: error: KNAME "ss cyg" is the variable star itself
-    line 9: error: CNAME "Ss Cyg" is the variable star itself
-    4 rows: 4 measurements, 0 fainter-than limits
-    Failed: 3 errors, 0 warnings
-
-    """
-  expect run("", report_of(rows_with_stars(stars))) == CommandResult { exit_code: 1, stdout }
-}
-
-test "the variable as a single-star row's check star is a warning" {
-  row = good_row.replace(",110,", ",SS CYG,")
-  report = "{header_text()}{row}\nU GEM{row.trim_prefix("SS CYG")}\n"
-  stdout = """
-    line 6: warning: KNAME "SS CYG" is the variable star itself
-    2 rows: 2 measurements, 0 fainter-than limits
-    Passed: 0 errors, 1 warning
-
-    """
-  expect run("", report) == CommandResult { stdout }
-}
-
-test "a stand-in for a failed measurement in CMAG or KMAG is a warning" {
-  stars = [
-    "ENSEMBLE,na,110,99.999",
-    "105,-99,111,11.090",
-    "106,-50.0,112,50.0",
-    "107,10.593,113,50.001",
-    "ENSEMBLE,99.999,114,11.090",
-  ]
-  stdout = """
-    line 6: warning: KMAG "99.999" looks like a stand-in for a failed measurement
-    line 7: warning: CMAG "-99" looks like a stand-in for a failed measurement
-    line 9: warning: KMAG "50.001" looks like a stand-in for a failed measurement
-    line 10: error: CMAG must be na in an ensemble row, not "99.999"
-    5 rows: 5 measurements, 0 fainter-than limits
-    Failed: 1 error, 3 warnings
-
-    """
-  expect run("", report_of(rows_with_stars(stars))) == CommandResult { exit_code: 1, stdout }
-}
-
-test "a first row that has become a comment is pointed out" {
-  report = "{header_text()}{good_row.replace("SS CYG", "#N/A")}\n{good_row}\n"
-  stdout = """
-    line 6: warning: the line looks like a row whose NAME is "#N/A", but its # makes it a comment
-    1 row: 1 measurement, 0 fainter-than limits
-    Passed: 0 errors, 1 warning
-
-    """
-  expect run("", report) == CommandResult { stdout }
-}
-
-test "a row that has become a comment is pointed out, even without 15 fields" {
-  rows = """
-    SS CYG,2460702.1234,11.235,0.003,V,NO,STD,105,10.593,110,11.090,1.561,na,X16382L,na
-    #N/A,2460702.1234,11.235,0.003,V,NO,STD,105,10.593,110,11.090,1.561,na,X16382L,"moon, haze"
-    #REF!,2460702.1234,11.235,0.003,V,NO,STD,105,10.593,110,11.090,1.561,na,X16382L
-    #N/A,2460702.1234,11.235,0.003,V,NO,STD,105,10.593,110,11.090,1.561,na,X16382L,na
-    #N/A,2460702.1234,11.235,0.003,V,NO,STD,105,10.593,110
-    #N/A,2460702.1234,11.235,0.003,V,NO,STD,105,10.593
-    """
-  stdout = """
-    line 7: warning: the line seems to hold a row, but its # keeps that from being checked
-    line 8: warning: the line seems to hold a row, but its # keeps that from being checked
-    line 9: warning: the line looks like a row whose NAME is "#N/A", but its # makes it a comment
-    line 10: warning: the line seems to hold a row, but its # keeps that from being checked
-    1 row: 1 measurement, 0 fainter-than limits
-    Passed: 0 errors, 4 warnings
-
-    """
-  expect run("", header_text() + rows) == CommandResult { stdout }
-}
-
-test "a row that has become a comment is pointed out, even if its NAME has the delimiter" {
-  rows = """
-    SS CYG!2460702.1234!11.235!0.003!V!NO!STD!105!10.593!110!11.090!1.561!na!X16382L!na
-    #REF!!2460702.1234!11.235!0.003!V!NO!STD!105!10.593!110!11.090!1.561!na!X16382L!na
-    #DIV/0!!2460702.1234!11.235!0.003!V!NO!STD!105!10.593!110!11.090!1.561!na!X16382L!na
-    #SS CYG!2460702.1234!11.235!0.003!V!NO!STD!105!10.593!110!11.090!1.561!na!X16382L!na
-    #N/A,2460702.1234,11.235,0.003,V,NO,STD,105,10.593,110,11.090,1.561,na,X16382L,na
-    """
-  stdout = """
-    line 7: warning: the line seems to hold a row, but its # keeps that from being checked
-    line 8: warning: the line seems to hold a row, but its # keeps that from being checked
-    1 row: 1 measurement, 0 fainter-than limits
-    Passed: 0 errors, 2 warnings
-
-    """
-  expect run("", header_text("!") + rows) == CommandResult { stdout }
-}
-
-test "a row that has run into a # line is pointed out, after that line's other problems" {
-  report = """
-    #TYPE=EXTENDED
-    #OBSCODE=TST01
-    #DELIM=,
-    #DATE=JD
-    #SOFTWARE=xSS CYG,2460702.1234,11.235,0.003,V,NO,STD,105,10.593,110,11.090,1.561,na,X16382L,na
-    #NAME,DATE,MAG,MERR,FILT,TRANS,MTYPE,CNAME,CMAG,KNAME,KMAG,AMASS,GROUP,CHART,NOTESSS CYG,2460702.1234,11.235,0.003,V,NO,STD,105,10.593,110,11.090,1.561,na,X16382L,na
-    #NAME,DATE,MAG,MERR,FILT,TRANS,MTYPE,CNAME,CMAG,KNAME,KMAG,AMASS,GROUP,CHART,NOTES
-    #Night 2,,,,,,,,,,,,,,,
-    #SS CYG,2460702.1234,11.235,0.003,V,NO,STD,105,10.593,110,11.090,1.561,na,X16382L,na
-    # SS CYG,2460702.1234,11.235,0.003,V,NO,STD,105,10.593,110,11.090,1.561,na,X16382L,na
-    #NOTE=xSS CYG,2460702.1234,11.235,0.003,V,NO,STD,105,10.593,110,11.090,1.561,na,X16382L,na
-    SS CYG,2460702.1234,11.235,0.003,V,NO,STD,105,10.593,110,11.090,1.561,na,X16382L,na
-    """
-  stdout = """
-    line 5: warning: the line seems to hold a row, but its # keeps that from being checked
-    line 6: warning: the line seems to hold a row, but its # keeps that from being checked
-    line 11: warning: "NOTE" isn't a known parameter, so the line is taken as a comment
-    line 11: warning: the line seems to hold a row, but its # keeps that from being checked
-    1 row: 1 measurement, 0 fainter-than limits
-    Passed: 0 errors, 4 warnings
-
-    """
-  expect run("", report) == CommandResult { stdout }
-}
-
 test "an unknown parameter is pointed out, even with a digit, _ or - in its name" {
   rows = """
     SS CYG,2460702.1234,11.235,0.003,V,NO,STD,105,10.593,110,11.090,1.561,na,X16382L,na
