@@ -31,7 +31,7 @@ test "problems are listed by line, from a file or standard input" {
 }
 
 test "a report that can't be read gets no verdict" {
-  expect run("x")
+  expect run(each("x", "--compare --range x"))
     == CommandResult { exit_code: 2, stderr: "starcheck: \"x\": no such file or folder\n" }
 }
 

@@ -1,6 +1,6 @@
 // What's printed about the header, and how its delimiter splits the rows.
 import server/scenarios { CommandResult }
-import ../helpers { good_row, header_text, row_of }
+import ../helpers { good_row, header_text, report_of, row_of }
 import ../main { run }
 
 with scenarios
@@ -93,4 +93,32 @@ test "a report with no rows fails" {
 
 test "all that an empty report lacks is listed at its end" {
   expect run("", "").stdout.count("end of report: error: ") == 6
+}
+
+test "a row that can't be split, or whose MAG can't be read, is counted as unreadable" {
+  rows: List<Text> = [
+    good_row.trim_suffix(",na"),
+    row_of(notes: `"moon, haze"`),
+    "",
+    "#DELIM=;",
+    good_row,
+    row_of(mag: ">14.5").replace(",", ";"),
+  ]
+  stdout = """
+    line 6: error: expected 15 fields separated by ",", but found 14; write na for a value that's missing
+    line 7: error: expected 15 fields separated by ",", but found 16; the delimiter can't end the row or be inside a field, even in quotes
+    line 8: warning: the line is blank; remove it, or begin it with #
+    line 9: warning: #DELIM should be given once, before the first row
+    line 10: error: expected 15 fields separated by ";", but found 1; does #DELIM match the rows?
+    line 11: error: MAG must be a number such as 11.2, or a limit such as <14.5, not ">14.5"
+    4 rows: 0 measurements, 0 fainter-than limits, 4 unreadable
+    Failed: 4 errors, 2 warnings
+
+    """
+  expect run("-", report_of(rows)) == CommandResult { exit_code: 1, stdout }
+}
+
+test "a header that's padded with commas is an error, except in #SOFTWARE" {
+  expect run("", header_text().replace("Test 1.0", ",,,,") + good_row).exit_code == 0
+  expect run("", header_text().replace("JD", "JD,,,,") + good_row).exit_code == 1
 }
