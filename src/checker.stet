@@ -4,15 +4,12 @@ import ./date
 import ./encoding
 import ./fields
 import ./header { Header }
+import ./lost_rows
 import ./magnitude
-import ./names { is_name }
-import ./problem { Finding, Problem, error, has_error, quoted, warning }
+import ./problem { Finding, Problem, error, has_error, warning }
 import ./reading { Reading }
-import ./row { Row, field_count }
+import ./row { Row }
 import ./tally { Tally }
-
-// A # line with fewer fields than this isn't taken for a row.
-const min_lost_row_fields = 10
 
 pub type Checker { now: Moment, pub readonly header: Header, pub readonly tally: Tally }
   // A report can't pass with a row that wasn't read.
@@ -64,7 +61,7 @@ pub fn Checker.check_line(edit self, bytes: [u8]) -> CheckedLine {
   claim @tally.measurements == old @tally.measurements + if is_measured { 1 } else { 0 }
 
   // A row isn't lost in a # line without a warning, which comes after the line's other problems.
-  claim if written.starts_with("#") and seems_to_hold_row(written, @header) {
+  claim if written.starts_with("#") and lost_rows.seems_to_hold_row(written, @header) {
     result.problems.last()?.severity == :warning
   }
 
@@ -81,7 +78,7 @@ pub fn Checker.check_line(edit self, bytes: [u8]) -> CheckedLine {
     problems.push(warning("the line is blank; remove it, or begin it with #"))
   } else if line.strip_prefix("#") is some(text) {
     problems += @header.read_line(text, is_among_rows: @tally.rows > 0)
-    if lost_row_doubt(line, @header) is some(doubt) { problems.push(warning(doubt)) }
+    if lost_rows.problem_in(line, @header) is some(found) { problems.push(found) }
   } else {
     if @tally.rows == 0 { problems += @header.missing_parameters() }
     checked = check_row(line, @header, @now)
@@ -134,29 +131,6 @@ fn date_problems(row: Row, header: Header, now: Moment) -> List<Problem> {
   date.problems(row.get(:date), format, now)
 }
 
-// A row becomes part of a # line if its NAME is a spreadsheet's #N/A or #REF!, or if the line break
-// before it is lost. Headings and ruled lines have no digits.
-fn lost_row_doubt(line: Str, header: Header) -> Text? {
-  claim if seems_to_hold_row(line, header) { result is not none }
-
-  parts = line.split(try header.delimiter).list()
-  if parts.size < min_lost_row_fields { return none }
-  if parts.size == field_count {
-    name = parts[0].trim()
-    if not is_name(name) and has_digit(line) {
-      return "the line looks like a row whose NAME is {quoted(name)}, but its # makes it a comment"
-    }
-
-    // A row that was commented out on purpose is whole, and doesn't begin like a parameter.
-    if not parts[0].has('=') { return none }
-  }
-
-  if not parts[1..].any(has_digit) { return none }
-  "the line seems to hold a row, but its # keeps that from being checked"
-}
-
-fn has_digit(text: Str) -> Bool { text.bytes.any(byte => byte.is_digit()) }
-
 // The rules for a line, for the claims.
 spec fn Checker.may_be_followed_by(self, bytes: [u8]) -> Bool {
   if not encoding.is_plain_text(bytes) { return false }
@@ -166,17 +140,6 @@ spec fn Checker.may_be_followed_by(self, bytes: [u8]) -> Bool {
 
   // What the header lacks is only reported at the first row.
   (@tally.rows > 0 or @header.is_complete()) and is_valid_row(line, @header)
-}
-
-// A line of 15 fields is left out, since it may have been commented out on purpose. One that begins
-// like a parameter wasn't.
-spec fn seems_to_hold_row(line: Str, header: Header) -> Bool {
-  opaque
-  declared = header.delimiter else return false
-  parts = line.bytes.parts(declared)
-  parts.size >= 10
-    and (any at in 1..parts.size { parts[at].any(byte => byte is '0'..='9') })
-    and (parts.size != 15 or parts[0].has('='))
 }
 
 // `header` is what the lines above the row have declared.

@@ -7,6 +7,11 @@ pub fn header_text(delimiter: Str = ",") -> Text {
   "#TYPE=EXTENDED\n#OBSCODE=TST01\n#SOFTWARE=Test 1.0\n#DELIM={delimiter}\n#DATE=JD\n"
 }
 
+// Every value of #DELIM that could be accepted, and many that aren't.
+pub fn all_declarations() -> List<Text> {
+  List.filled_by(256, code => "{Char(u8(code))}") + ["comma", "tab"]
+}
+
 // A good header and then `lines`, the first of which is line 6.
 pub fn report_of(lines: [Text]) -> Text { header_text() + lines.map(line => "{line}\n").join("") }
 
