@@ -1,30 +1,35 @@
 // The character that separates a row's fields.
 import ./problem { quoted }
 
-// Reads the value of #DELIM.
-pub fn parse(value: Str) -> Ascii? {
+// What a value of #DELIM comes to. Splitting on a character that's used in magnitudes would take a
+// limit such as <14.5 apart.
+pub type Declaration = accepted(Ascii) | used_in_magnitudes | invalid
+
+pub fn parse(value: Str) -> Declaration {
   // A delimiter is the character that was written or named, and is never guessed.
-  claim if result is some(separator) {
+  claim if result.separator() is some(separator) {
     value.bytes == [separator]
       or (separator == ',' and value.equals_no_case_ascii("comma"))
       or (separator == '\t' and value.equals_no_case_ascii("tab"))
   }
 
-  claim (result is not none)
+  claim (result.separator() is not none)
     == (value.equals_no_case_ascii("comma")
       or value.equals_no_case_ascii("tab")
       or (value.size == 1 and value[0] is 33..=126 and not "#<.+-0123456789".has(value[0])))
 
-  if value.equals_no_case_ascii("comma") { return ',' }
-  if value.equals_no_case_ascii("tab") { return '\t' }
-  if is_used_in_magnitudes(value) { return none }
-  [byte] = value.bytes else return none
-  if byte is '!'..='~' and byte != '#' { Ascii.of(byte) } else { none }
+  if value.equals_no_case_ascii("comma") { return :accepted(',') }
+  if value.equals_no_case_ascii("tab") { return :accepted('\t') }
+  [byte] = value.bytes else return :invalid
+  match byte {
+    '<' | '.' | '+' | '-' | '0'..='9' => :used_in_magnitudes
+    '!'..='~' if byte != '#' => :accepted(byte)
+    else => :invalid
+  }
 }
 
-// Splitting on such a character would take a limit such as <14.5 apart.
-pub fn is_used_in_magnitudes(value: Str) -> Bool {
-  value.bytes is ['<' | '.' | '+' | '-' | '0'..='9']
+pub fn Declaration.separator(self) -> Ascii? {
+  if self is :accepted(separator) { separator } else { none }
 }
 
 pub fn describe(separator: Ascii) -> Text {

@@ -1,6 +1,13 @@
-expect parse(",") == ',' and parse(";") == ';' and parse("|") == '|' and parse("!") == '!'
-expect parse("comma") == ',' and parse("COMMA") == ',' and parse("Tab") == '\t'
+test parse {
+  ","     => :accepted(',')
+  ";"     => :accepted(';')
+  "|"     => :accepted('|')
+  "!"     => :accepted('!')
+  "comma" => :accepted(',')
+  "COMMA" => :accepted(',')
+  "Tab"   => :accepted('\t')
+}
 
 test "other delimiters are refused" {
-  expect parse(each("", " ", "#", "\t", ",,", "semicolon", "é", "\u{7f}")) is none
+  expect parse(each("", " ", "#", "\t", ",,", "semicolon", "é", "\u{7f}")) is :invalid
 }

@@ -13,6 +13,18 @@ table Parameter | key: Str   | is_required: Bool | may_change: Bool {
   detector      | "OBSTYPE"  | false             | false
 }
 
+table expected_value(parameter: Parameter) -> Str {
+  :file_type   => "EXTENDED"
+  :observer    => "an observer code of letters and digits"
+  :software    => "the software's name and version"
+  :delimiter   => "the word comma or tab, or one visible ASCII character other than #"
+  :date_format => "JD, HJD or EXCEL"
+  :detector    => "CCD, DSLR or PEP"
+}
+
+// Why a parameter's value was refused.
+type Refusal = invalid | used_in_magnitudes
+
 // What the lines so far have declared. A value that's missing or was refused is none.
 pub type Header {
   pub readonly observer: Text? = none,
@@ -35,11 +47,15 @@ pub fn Header.read_line(edit self, text: Str, is_among_rows: Bool) -> List<Probl
   // A delimiter or a date format is never refused without an error.
   claim if (old self).has_no_refusal() and not has_error(result) { @has_no_refusal() }
 
-  (before, some(value)) = text.cut('=') else return []
-  key = before.trim_end()
+  (before, some(after)) = text.cut('=') else return []
+  (key, value) = (before.trim_end(), after.trim())
   parameter = parameter_named(key) else return unknown_key_problems(key)
 
-  var problems = @declare(parameter, value.trim())
+  var problems = List<Problem>()
+  if @declare(parameter, value) is some(refusal) {
+    problems.push(refusal.problem(parameter, value))
+  }
+
   if not parameter.may_change and (is_among_rows or @given.has(parameter)) {
     problems.push(warning("#{parameter.key} should be given once, before the first row"))
   }
@@ -72,33 +88,40 @@ fn is_word(text: Str) -> Bool {
   first.is_letter() and text.bytes.all(byte => byte.is_letter() or byte is '0'..='9' | '_' | '-')
 }
 
-fn Header.declare(edit self, parameter: Parameter, value: Str) -> List<Problem> {
-  (is_valid, expected) = match parameter {
-    :file_type => (value.equals_no_case_ascii("EXTENDED"), "EXTENDED")
+fn Header.declare(edit self, parameter: Parameter, value: Str) -> Refusal? {
+  match parameter {
+    :file_type => invalid_unless(value.equals_no_case_ascii("EXTENDED"))
     :observer => {
       @observer = if is_observer_code(value) { value } else { none }
-      (@observer is not none, "an observer code of letters and digits")
+      invalid_unless(@observer is not none)
     }
-    :software => (not value.is_empty(), "the software's name and version")
-    :detector => (value.upper_ascii() is "CCD" | "DSLR" | "PEP", "CCD, DSLR or PEP")
+    :software => invalid_unless(not value.is_empty())
+    :detector => invalid_unless(value.upper_ascii() is "CCD" | "DSLR" | "PEP")
     :delimiter => {
-      @delimiter = delimiter.parse(value)
-      if delimiter.is_used_in_magnitudes(value) {
-        return [error("#DELIM can't be {quoted(value)}, since magnitudes are written with it")]
+      declaration = delimiter.parse(value)
+      @delimiter = declaration.separator()
+      match declaration {
+        :accepted(_) => none
+        :used_in_magnitudes => :used_in_magnitudes
+        :invalid => :invalid
       }
-
-      (@delimiter is not none, "the word comma or tab, or one visible ASCII character other than #")
     }
     :date_format => {
       @date_format = DateFormat.from_name(value.lower_ascii())
-      (@date_format is not none, "JD, HJD or EXCEL")
+      invalid_unless(@date_format is not none)
     }
   }
+}
 
-  if is_valid {
-    []
-  } else {
-    [error("#{parameter.key} must be {expected}, not {quoted(value)}")]
+fn invalid_unless(is_valid: Bool) -> Refusal? {
+  if is_valid { none } else { :invalid }
+}
+
+fn Refusal.problem(self, parameter: Parameter, value: Str) -> Problem {
+  match self {
+    :invalid => error("#{parameter.key} must be {expected_value(parameter)}, not {quoted(value)}")
+    :used_in_magnitudes =>
+      error("#{parameter.key} can't be {quoted(value)}, since magnitudes are written with it")
   }
 }
 
@@ -123,7 +146,7 @@ pub spec fn is_valid_line(text: Str) -> Bool {
   } else if value_of(text, "SOFTWARE") is some(value) {
     value != ""
   } else if value_of(text, "DELIM") is some(value) {
-    delimiter.parse(value) is not none
+    delimiter.parse(value) is :accepted(_)
   } else if value_of(text, "DATE") is some(value) {
     date_format_named(value) is not none
   } else if value_of(text, "OBSTYPE") is some(value) {
@@ -148,7 +171,11 @@ pub spec fn Header.follows(self, before: Header, text: Str) -> Bool {
   declared_delimiter = value_of(text, "DELIM")
   declared_format = value_of(text, "DATE")
   @delimiter
-      == (if declared_delimiter is some(value) { delimiter.parse(value) } else { before.delimiter })
+      == (if declared_delimiter is some(value) {
+        delimiter.parse(value).separator()
+      } else {
+        before.delimiter
+      })
     and @date_format
       == (if declared_format is some(value) {
         date_format_named(value)
