@@ -1,5 +1,5 @@
 // Checks a report a line at a time.
-import ./comparison
+import ./reference_stars
 import ./date
 import ./encoding
 import ./fields
@@ -120,7 +120,7 @@ fn check_row(line: Str, header: Header, now: Moment) -> CheckedLine {
   row = Row.split(line, separator) catch e { return CheckedLine { problems: [error(e.message())] } }
   problems = date_problems(row, header, now)
     + magnitude.problems(row.get(:magnitude))
-    + comparison.problems(row)
+    + reference_stars.problems(row)
     + fields.problems(row)
   CheckedLine { problems, reading: Reading.from_row(row) }
 }
@@ -156,7 +156,7 @@ spec fn is_valid_row(line: Str, header: Header) -> Bool {
 
   has_valid_date
     and magnitude.is_valid(row.fields[2].trim())
-    and comparison.follows_its_method(row)
+    and reference_stars.follows_its_method(row)
     and fields.are_valid(row)
 }
 

@@ -1,6 +1,6 @@
 // Compares a report's rows with each other, for --compare.
 import ./checker { CheckedLine }
-import ./comparison
+import ./reference_stars
 import ./date
 import ./header { Header }
 import ./identity { Stars, Subject }
@@ -56,7 +56,7 @@ pub fn CrossChecker.add_line(
     none => {}
   }
 
-  value = comparison.check_value(row) else return
+  value = reference_stars.check_value(row) else return
   @series.add(SeriesKey { subject, stars: Stars.of_row(fields) }, row, Sample { line, value })
 }
 

@@ -1,5 +1,5 @@
 // What a row was understood to say, so that the observer can confirm it.
-import ./comparison { Method }
+import ./reference_stars { Method }
 import ./magnitude { Magnitude }
 import ./problem { quoted }
 import ./row { Row }
@@ -12,7 +12,7 @@ pub fn Reading.from_row(row: Row) -> Reading? {
   claim if result is some(reading) { reading.is_true_to(row) }
 
   brightness = try magnitude.parse(row.get(:magnitude))
-  Reading { star: row.get(:star), brightness, method: comparison.method_of(row) }
+  Reading { star: row.get(:star), brightness, method: reference_stars.method_of(row) }
 }
 
 pub fn Reading.describe(self) -> Text {

@@ -1,5 +1,5 @@
 // Groups the rows whose check values can be compared, and says how steady each group is.
-import ./comparison { CheckValue }
+import ./reference_stars { CheckValue }
 import ./identity { Stars, Subject }
 import ./problem { Finding, quoted }
 import ./row { Row }
@@ -31,7 +31,7 @@ pub fn AllSeries.add(edit self, take key: SeriesKey, row: Row, sample: Sample) {
 }
 
 fn title_of(row: Row) -> Text {
-  reference = match comparison.method_of(row) {
+  reference = match reference_stars.method_of(row) {
     :ensemble => "an ensemble"
     :single_star => quoted(row.get(:comparison_name))
   }

@@ -1,5 +1,5 @@
 // What's usual among a series' check values.
-import ./comparison { CheckValue }
+import ./reference_stars { CheckValue }
 import ./number { Thousandths }
 
 pub type Distance = Thousandths where 0 <= it <= 200

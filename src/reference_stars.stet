@@ -1,4 +1,5 @@
-// The stars that a magnitude was derived from and confirmed by: CNAME, CMAG, KNAME and KMAG.
+// A row's reference stars: the comparison star that its magnitude was derived from (CNAME and
+// CMAG), and the check star that confirms it (KNAME and KMAG).
 import unicode
 import ./names { is_name, is_valid_name }
 import ./number { Thousandths }
