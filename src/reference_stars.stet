@@ -8,6 +8,10 @@ import ./row { Field, Row, is_absent, is_left_out }
 
 pub type Method = ensemble | single_star
 
+// What a CNAME or a KNAME stands for. Only another star is of any use: a name such as ENSEMBLE 5 is
+// a group's, and a star can't be measured against itself or confirm itself.
+type Named = another_star | the_variable | a_group | nothing
+
 // CMAG and KMAG may be instrumental, so their range is wider than MAG's. Further from zero than
 // this is what a program writes when it can't measure a star, such as 99.999 or -99.
 const max_likely_magnitude = 50.0
@@ -53,11 +57,12 @@ fn ensemble_problems(row: Row) -> List<Problem> {
     found.push(error("CMAG must be na in an ensemble row, not {quoted(comparison_magnitude)}"))
   }
 
-  check_name = row.get(:check_name)
-  if not is_star_name(check_name) {
-    found.push(error("KNAME must name a check star in an ensemble row, not {quoted(check_name)}"))
-  } else if self_reference(row, :check_name) is some(message) {
-    found.push(error(message))
+  name = row.get(:check_name)
+  match named_by(row, :check_name) {
+    :a_group | :nothing =>
+      found.push(error("KNAME must name a check star in an ensemble row, not {quoted(name)}"))
+    :the_variable => found.push(error(self_reference(:check_name, name)))
+    :another_star => {}
   }
 
   if is_absent(row.get(:check_magnitude)) {
@@ -73,40 +78,59 @@ fn ensemble_problems(row: Row) -> List<Problem> {
 
 fn single_star_problems(row: Row) -> List<Problem> {
   var found = List<Problem>()
-  name = row.get(:comparison_name)
-  if contains_ensemble(name) {
-    found.push(error("CNAME must be the word ENSEMBLE alone, not {quoted(name)}"))
-  } else if not is_name(name) {
-    found.push(error("CNAME must name the comparison star or say ENSEMBLE, not {quoted(name)}"))
-  } else if self_reference(row, :comparison_name) is some(message) {
-    found.push(error(message))
-  } else if is_absent(row.get(:comparison_magnitude)) {
-    found.push(warning("CMAG gives no magnitude for comparison star {quoted(name)}"))
-  }
-
+  if comparison_star_problem(row) is some(problem) { found.push(problem) }
   found += star_magnitude_problems(row, :comparison_magnitude)
   if check_star_doubt(row) is some(doubt) { found.push(warning(doubt)) }
   found + star_magnitude_problems(row, :check_magnitude)
 }
 
-// A single-star row can do without a check star, so these are only doubts.
-fn check_star_doubt(row: Row) -> Text? {
-  name = row.get(:check_name)
-  if not is_star_name(name) {
-    "KNAME names no check star, so nothing confirms this magnitude"
-  } else if self_reference(row, :check_name) is some(message) {
-    message
-  } else if name.equals_no_case_ascii(row.get(:comparison_name)) {
-    "KNAME and CNAME are both {quoted(name)}, but the check star must be a separate star"
-  } else if is_absent(row.get(:check_magnitude)) {
-    "KMAG gives no magnitude for check star {quoted(name)}"
-  } else {
-    none
+fn comparison_star_problem(row: Row) -> Problem? {
+  name = row.get(:comparison_name)
+  match named_by(row, :comparison_name) {
+    :a_group => error("CNAME must be the word ENSEMBLE alone, not {quoted(name)}")
+    :nothing => error("CNAME must name the comparison star or say ENSEMBLE, not {quoted(name)}")
+    :the_variable => error(self_reference(:comparison_name, name))
+    :another_star if is_absent(row.get(:comparison_magnitude)) =>
+      warning("CMAG gives no magnitude for comparison star {quoted(name)}")
+    :another_star => none
   }
 }
 
-// A name such as ENSEMBLE 5 is a group's, and not one star's.
-fn is_star_name(text: Str) -> Bool { is_name(text) and not contains_ensemble(text) }
+// A single-star row can do without a check star, so these are only doubts.
+fn check_star_doubt(row: Row) -> Text? {
+  name = row.get(:check_name)
+  match named_by(row, :check_name) {
+    :a_group | :nothing => "KNAME names no check star, so nothing confirms this magnitude"
+    :the_variable => self_reference(:check_name, name)
+    :another_star if is_comparison_name(row, name) =>
+      "KNAME and CNAME are both {quoted(name)}, but the check star must be a separate star"
+    :another_star if is_absent(row.get(:check_magnitude)) =>
+      "KMAG gives no magnitude for check star {quoted(name)}"
+    :another_star => none
+  }
+}
+
+// Whether KNAME names a third star, beside the variable and what it was compared with.
+fn has_own_check_star(row: Row) -> Bool {
+  named_by(row, :check_name) is :another_star and not is_comparison_name(row, row.get(:check_name))
+}
+
+fn named_by(row: Row, field: Field) -> Named {
+  name = row.get(field)
+  if contains_ensemble(name) {
+    :a_group
+  } else if not is_name(name) {
+    :nothing
+  } else if unicode.equals_no_case(name, row.get(:star)) {
+    :the_variable
+  } else {
+    :another_star
+  }
+}
+
+fn is_comparison_name(row: Row, name: Str) -> Bool {
+  name.equals_no_case_ascii(row.get(:comparison_name))
+}
 
 // A chart's label or an AUID has no E, and so needn't be copied in lower case.
 fn contains_ensemble(text: Str) -> Bool {
@@ -115,10 +139,7 @@ fn contains_ensemble(text: Str) -> Bool {
   (text.has('e') or text.has('E')) and text.lower_ascii().contains("ensemble")
 }
 
-// A star that's compared with itself measures nothing, and it can't confirm itself either.
-fn self_reference(row: Row, field: Field) -> Text? {
-  name = row.get(field)
-  if not unicode.equals_no_case(name, row.get(:star)) { return none }
+fn self_reference(field: Field, name: Str) -> Text {
   "{field.heading} {quoted(name)} is the variable star itself"
 }
 
@@ -136,7 +157,7 @@ fn is_stand_in(value: F64) -> Bool { value.abs() > max_likely_magnitude }
 // `row` has no error. A single-star row's magnitudes may be instrumental, so only their difference
 // says anything.
 pub fn check_value(row: Row) -> CheckValue? {
-  if check_star_doubt(row) is not none { return none }
+  if not has_own_check_star(row) { return none }
   check_magnitude = try star_magnitude(row, :check_magnitude)
   match method_of(row) {
     :ensemble => check_magnitude
