@@ -7,9 +7,9 @@ must only panic explicitly
 import cli
 import io
 import ./checker { CheckedLine, Checker }
-import ./cross_checker { CrossCheck, CrossChecker }
+import ./options/compare/comparer { CrossCheck, CrossChecker }
 import ./problem { has_error }
-import ./ranges { Ranges }
+import ./options/range/range_table { Ranges }
 
 // Checks a variable star report in the AAVSO Extended File Format, and lists its problems by line.
 data Options {

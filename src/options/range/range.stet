@@ -1,5 +1,5 @@
 // The brightest and faintest of one star's measurements in one filter, and its limits.
-import ./magnitude { LikelyValue }
+import ../../magnitude { LikelyValue }
 
 // What one line says of the star's brightness.
 pub data Point { line: Int, value: LikelyValue, is_limit: Bool }

@@ -1,8 +1,8 @@
 // Groups the rows whose check values can be compared, and says how steady each group is.
-import ./reference_stars { CheckValue }
-import ./identity { Stars, Subject }
-import ./problem { Finding, quoted }
-import ./row { Row }
+import ../../reference_stars { CheckValue }
+import ../keys { Stars, Subject }
+import ../../problem { Finding, quoted }
+import ../../row { Row }
 import ./spread { Spread }
 
 pub data SeriesKey { subject: Subject, stars: Stars }

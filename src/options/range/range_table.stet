@@ -1,11 +1,11 @@
 // Sorts a report's rows into a range for each star and filter, for --range.
-import ./checker { CheckedLine }
-import ./header { Header }
-import ./identity { Target }
-import ./number
-import ./problem { has_error, quoted }
+import ../../checker { CheckedLine }
+import ../../header { Header }
+import ../keys { Target }
+import ../../number
+import ../../problem { has_error, quoted }
 import ./range { Extent, Point, Range }
-import ./row { Row }
+import ../../row { Row }
 
 // The ranges are in the order of their first rows.
 pub type Ranges { pub readonly by_target: Map<Target, Range> }

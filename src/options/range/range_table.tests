@@ -1,5 +1,5 @@
-import ./checker { Checker }
-import ./helpers { good_row, header_text, row_with }
+import ../../checker { Checker }
+import ../../helpers { good_row, header_text, row_with }
 
 fn ranges_in(report: [u8]) -> List<Range> {
   var checker = Checker(Clock.now()), ranges = Ranges()

@@ -1,12 +1,12 @@
 // Compares a report's rows with each other, for --compare.
-import ./checker { CheckedLine }
-import ./reference_stars
-import ./date
-import ./header { Header }
-import ./identity { Stars, Subject }
-import ./problem { Finding, has_error }
+import ../../checker { CheckedLine }
+import ../../reference_stars
+import ../../date
+import ../../header { Header }
+import ../keys { Stars, Subject }
+import ../../problem { Finding, has_error }
 import ./repeats { Observation, Repeats }
-import ./row { Row }
+import ../../row { Row }
 import ./series { AllSeries, Sample, SeriesKey }
 
 pub type CrossChecker { repeats: Repeats, series: AllSeries, findings: List<Finding> }

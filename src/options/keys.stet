@@ -1,5 +1,5 @@
 // The names by which rows are matched with each other.
-import ./row { Field }
+import ../row { Field }
 
 // A name with its ASCII letters in lower case. It's kept as bytes, since as text all the bytes that
 // aren't UTF-8 would be one letter, and different stars could pass for the same.

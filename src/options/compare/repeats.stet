@@ -1,8 +1,8 @@
 // Finds the rows that report an observation again.
-import ./date { DateFormat }
-import ./identity { Subject }
-import ./magnitude { Magnitude }
-import ./problem { Finding, quoted }
+import ../../date { DateFormat }
+import ../keys { Subject }
+import ../../magnitude { Magnitude }
+import ../../problem { Finding, quoted }
 
 // `time` is in its canonical spelling.
 pub data Observation { subject: Subject, format: DateFormat, time: Text }

@@ -1,6 +1,6 @@
-import ./checker { Checker }
-import ./helpers { good_row, header_text, row_with, rows_with_stars }
-import ./row { Field }
+import ../../checker { Checker }
+import ../../helpers { good_row, header_text, row_with, rows_with_stars }
+import ../../row { Field }
 
 fn cross_checked(report: [u8]) -> CrossCheck {
   var checker = Checker(Clock.now()), cross_checker = CrossChecker()
