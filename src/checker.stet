@@ -1,5 +1,4 @@
 // Checks a report a line at a time.
-import ./reference_stars
 import ./date
 import ./encoding
 import ./fields
@@ -8,6 +7,7 @@ import ./lost_rows
 import ./magnitude
 import ./problem { Finding, Problem, error, has_error, warning }
 import ./reading { Reading }
+import ./reference_stars
 import ./row { Row }
 import ./tally { Tally }
 

@@ -7,9 +7,9 @@ must only panic explicitly
 import cli
 import io
 import ./checker { CheckedLine, Checker }
-import ./options/compare/comparer { CrossCheck, CrossChecker }
+import ./options/compare/comparer { ComparerOutput, Comparer }
+import ./options/range/range_table { RangeTable }
 import ./problem { has_error }
-import ./options/range/range_table { Ranges }
 
 // Checks a variable star report in the AAVSO Extended File Format, and lists its problems by line.
 data Options {
@@ -54,32 +54,32 @@ fn check_report(options: Options) -> Bool {
   claim if succeeds { print_findings.calls.size == Checker.check_line.calls.size }
 
   // Rows are only compared, and kept, if that was asked for.
-  claim if not options.compare { CrossChecker.add_line never called }
-  claim if not options.range { Ranges.add_line never called }
+  claim if not options.compare { Comparer.add_line never called }
+  claim if not options.range { RangeTable.add_line never called }
 
   // Each is handed over with its own line number, bytes and problems.
-  claim before CrossChecker.add_line(_, number, bytes, checked, _) {
+  claim before Comparer.add_line(_, number, bytes, checked, _) {
     number == Checker.check_line.calls.size
       and last Checker.check_line(_, given) returned latest
       and identical(latest, checked)
       and given == bytes
   }
 
-  claim before Ranges.add_line(_, number, bytes, checked, _) {
+  claim before RangeTable.add_line(_, number, bytes, checked, _) {
     number == Checker.check_line.calls.size
       and last Checker.check_line(_, given) returned latest
       and identical(latest, checked)
       and given == bytes
   }
 
-  var checker = Checker(Clock.now()), cross_checker = CrossChecker(), ranges = Ranges()
+  var checker = Checker(Clock.now()), comparer = Comparer(), ranges = RangeTable()
   var line_number = 0
   io.reader_or_stdin(options.file?.path()).each_line(line => {
     line_number += 1
     checked = checker.check_line(line)
     print_findings(line_number, checked, show_reading: options.rows)
     if options.compare {
-      cross_checker.add_line(line_number, line, checked, checker.header)
+      comparer.add_line(line_number, line, checked, checker.header)
     }
 
     if options.range { ranges.add_line(line_number, line, checked, checker.header) }
@@ -87,9 +87,9 @@ fn check_report(options: Options) -> Bool {
 
   for problem in checker.finish() { Console.print("end of report: {problem.describe()}") }
   if options.compare {
-    cross_check = cross_checker.finish()
-    print_cross_check(cross_check)
-    checker.count_findings(cross_check.findings)
+    compared = comparer.finish()
+    print_compared(compared)
+    checker.count_findings(compared.findings)
   }
 
   print_ranges(ranges)
@@ -114,20 +114,20 @@ fn print_findings(line_number: Int, checked: CheckedLine, show_reading: Bool) {
   for problem in checked.problems { Console.print("line {line_number}: {problem.describe()}") }
 }
 
-fn print_cross_check(cross_check: CrossCheck) {
-  for found in cross_check.findings {
+fn print_compared(compared: ComparerOutput) {
+  for found in compared.findings {
     Console.print("line {found.line}: {found.problem.describe()}")
   }
 
-  for summary in cross_check.summaries { Console.print(summary) }
+  for summary in compared.summaries { Console.print(summary) }
 }
 
-fn print_ranges(ranges: Ranges) {
+fn print_ranges(ranges: RangeTable) {
   claim before Console.print(text) {
-    any _, range in ranges.by_target { text == range.describe() }
+    any _, range in ranges.by_key { text == range.describe() }
   }
 
-  for _, range in ranges.by_target { Console.print(range.describe()) }
+  for _, range in ranges.by_key { Console.print(range.describe()) }
 }
 
 fn main() -> u8 {

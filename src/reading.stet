@@ -1,7 +1,7 @@
 // What a row was understood to say, so that the observer can confirm it.
-import ./reference_stars { Method }
 import ./magnitude { Magnitude }
 import ./problem { quoted }
+import ./reference_stars { Method }
 import ./row { Row }
 
 pub data Reading { star: Text, brightness: Magnitude, method: Method }

@@ -1,31 +1,25 @@
 // Compares a report's rows with each other, for --compare.
 import ../../checker { CheckedLine }
-import ../../reference_stars
 import ../../date
 import ../../header { Header }
-import ../keys { Stars, Subject }
 import ../../problem { Finding, has_error }
-import ./repeats { Observation, Repeats }
+import ../../reference_stars
 import ../../row { Row }
+import ../keys { ReferenceNames, ObserverStarFilter }
+import ./repeats { Observation, Repeats }
 import ./series { AllSeries, Sample, SeriesKey }
 
-pub type CrossChecker { repeats: Repeats, series: AllSeries, findings: List<Finding> }
+pub type Comparer { repeats: Repeats, series: AllSeries, findings: List<Finding> }
 
 // What's printed for the option, in this order.
-pub data CrossCheck { findings: List<Finding>, summaries: List<Text> }
+pub data ComparerOutput { findings: List<Finding>, summaries: List<Text> }
 
-pub fn CrossChecker.new() -> CrossChecker {
-  CrossChecker { repeats: Repeats(), series: AllSeries(), findings: [] }
+pub fn Comparer.new() -> Comparer {
+  Comparer { repeats: Repeats(), series: AllSeries(), findings: [] }
 }
 
 // `checked` is what the checker made of the line, and `header` is what it has read so far.
-pub fn CrossChecker.add_line(
-  edit self,
-  line: Int,
-  bytes: [u8],
-  checked: CheckedLine,
-  header: Header,
-) {
+pub fn Comparer.add_line(edit self, line: Int, bytes: [u8], checked: CheckedLine, header: Header) {
   // A line with an error takes no part.
   claim if has_error(checked.problems) { identical(self, old self) }
 
@@ -45,9 +39,9 @@ pub fn CrossChecker.add_line(
   row = Row.split(text, separator) catch _ { panic("a row that was read can be split") }
   time = date.canonical(row.get(:date), format) else panic("a row without an error has a date")
   fields = bytes.split(separator).list()
-  subject = Subject.of_row(observer, fields)
+  observed = ObserverStarFilter.of_row(observer, fields)
 
-  match @repeats.add(line, Observation { subject, format, time }, row.get(:magnitude)) {
+  match @repeats.add(line, Observation { observed, format, time }, row.get(:magnitude)) {
     some(:repeat(found)) => {
       @findings.push(found)
       return
@@ -57,10 +51,13 @@ pub fn CrossChecker.add_line(
   }
 
   value = reference_stars.check_value(row) else return
-  @series.add(SeriesKey { subject, stars: Stars.of_row(fields) }, row, Sample { line, value })
+  @series.add(SeriesKey { observed, stars: ReferenceNames.of_row(fields) }, row, Sample {
+    line,
+    value,
+  })
 }
 
-pub fn CrossChecker.finish(take self) -> CrossCheck {
+pub fn Comparer.finish(take self) -> ComparerOutput {
   var findings = take @findings, summaries = List<Text>()
   for _, series in @series.by_key {
     review = series.review()
@@ -71,5 +68,5 @@ pub fn CrossChecker.finish(take self) -> CrossCheck {
 
   // The sort is stable, so a line's conflict stays before its outlier, and that before a scatter.
   findings.sort_by_int(found => found.line)
-  CrossCheck { findings, summaries }
+  ComparerOutput { findings, summaries }
 }

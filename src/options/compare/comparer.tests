@@ -2,18 +2,18 @@ import ../../checker { Checker }
 import ../../helpers { good_row, header_text, row_with, rows_with_stars }
 import ../../row { Field }
 
-fn cross_checked(report: [u8]) -> CrossCheck {
-  var checker = Checker(Clock.now()), cross_checker = CrossChecker()
+fn compared(report: [u8]) -> ComparerOutput {
+  var checker = Checker(Clock.now()), comparer = Comparer()
   for index, bytes in report.split('\n').list() {
     checked = checker.check_line(bytes)
-    cross_checker.add_line(index + 1, bytes, checked, checker.header)
+    comparer.add_line(index + 1, bytes, checked, checker.header)
   }
 
-  cross_checker.finish()
+  comparer.finish()
 }
 
 fn warnings_in(report: [u8]) -> List<Text> {
-  cross_checked(report).findings.map(found => "{found.line}: {found.problem.message}")
+  compared(report).findings.map(found => "{found.line}: {found.problem.message}")
 }
 
 // The first of `lines` is line 6.
@@ -83,7 +83,7 @@ test "a row takes no part without a valid observer and date format" {
 }
 
 fn summaries_for(lines: [Text]) -> List<Text> {
-  cross_checked(header_text() + lines.join("\n")).summaries
+  compared(header_text() + lines.join("\n")).summaries
 }
 
 test "a series has the names of its first row, and is listed by that row's line" {

@@ -1,11 +1,11 @@
 // Finds the rows that report an observation again.
 import ../../date { DateFormat }
-import ../keys { Subject }
 import ../../magnitude { Magnitude }
 import ../../problem { Finding, quoted }
+import ../keys { ObserverStarFilter }
 
 // `time` is in its canonical spelling.
-pub data Observation { subject: Subject, format: DateFormat, time: Text }
+pub data Observation { observed: ObserverStarFilter, format: DateFormat, time: Text }
 
 // A row that says the same as an earlier one, or gives another MAG than every earlier one.
 pub type Clash = repeat(Finding) | conflict(Finding)

@@ -1,11 +1,11 @@
 // Groups the rows whose check values can be compared, and says how steady each group is.
-import ../../reference_stars { CheckValue }
-import ../keys { Stars, Subject }
 import ../../problem { Finding, quoted }
+import ../../reference_stars { CheckValue }
 import ../../row { Row }
+import ../keys { ReferenceNames, ObserverStarFilter }
 import ./spread { Spread }
 
-pub data SeriesKey { subject: Subject, stars: Stars }
+pub data SeriesKey { observed: ObserverStarFilter, stars: ReferenceNames }
 pub data Sample { line: Int, value: CheckValue }
 
 // The title has the names as the first row wrote them.

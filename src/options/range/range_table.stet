@@ -1,34 +1,40 @@
 // Sorts a report's rows into a range for each star and filter, for --range.
 import ../../checker { CheckedLine }
 import ../../header { Header }
-import ../keys { Target }
 import ../../number
 import ../../problem { has_error, quoted }
-import ./range { Extent, Point, Range }
 import ../../row { Row }
+import ../keys { StarFilter }
+import ./range { Extent, Point, Range }
 
 // The ranges are in the order of their first rows.
-pub type Ranges { pub readonly by_target: Map<Target, Range> }
+pub type RangeTable { pub readonly by_key: Map<StarFilter, Range> }
 
-pub fn Ranges.new() -> Ranges {
-  claim result.by_target.is_empty()
+pub fn RangeTable.new() -> RangeTable {
+  claim result.by_key.is_empty()
 
-  Ranges { by_target: Map() }
+  RangeTable { by_key: Map() }
 }
 
 // `checked` is what the checker made of the line, and `header` is what it has read so far.
-pub fn Ranges.add_line(edit self, line: Int, bytes: [u8], checked: CheckedLine, header: Header) {
+pub fn RangeTable.add_line(
+  edit self,
+  line: Int,
+  bytes: [u8],
+  checked: CheckedLine,
+  header: Header,
+) {
   // A line with an error doesn't count.
   claim if has_error(checked.problems) { identical(self, old self) }
 
   // A limit never changes any range's count of rows, brightest, faintest or span.
   claim if checked.reading?.brightness is some(:fainter_than(_)) {
-    every key, now in @by_target { now.measurements == (old @by_target).get(key)?.measurements }
+    every key, now in @by_key { now.measurements == (old @by_key).get(key)?.measurements }
   }
 
   // Each end of each range stays as it was, or comes from this line, which has its star and filter.
-  claim every key, now in @by_target {
-    was = (old @by_target).get(key)
+  claim every key, now in @by_key {
+    was = (old @by_key).get(key)
     is_own = header.delimiter is some(declared) and key.is_named_in(bytes, declared)
     ends_follow(now.measurements, was?.measurements, is_own, line, checked)
       and ends_follow(now.limits, was?.limits, is_own, line, checked)
@@ -36,11 +42,11 @@ pub fn Ranges.add_line(edit self, line: Int, bytes: [u8], checked: CheckedLine, 
 
   point = point_of(line, checked) else return
   separator = header.delimiter else panic("a row that was read has a delimiter")
-  target = Target.of_row(bytes.split(separator).list())
-  if edit @by_target.get(target) is some(range) {
+  key = StarFilter.of_row(bytes.split(separator).list())
+  if edit @by_key.get(key) is some(range) {
     range.add(point)
   } else {
-    @by_target[target] = Range(title_of(bytes, separator), point)
+    @by_key[key] = Range(title_of(bytes, separator), point)
   }
 }
 

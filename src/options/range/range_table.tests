@@ -2,13 +2,13 @@ import ../../checker { Checker }
 import ../../helpers { good_row, header_text, row_with }
 
 fn ranges_in(report: [u8]) -> List<Range> {
-  var checker = Checker(Clock.now()), ranges = Ranges()
+  var checker = Checker(Clock.now()), ranges = RangeTable()
   for index, bytes in report.split('\n').list() {
     checked = checker.check_line(bytes)
     ranges.add_line(index + 1, bytes, checked, checker.header)
   }
 
-  ranges.by_target.values()
+  ranges.by_key.values()
 }
 
 fn counts_in(report: [u8]) -> List<Int> {
