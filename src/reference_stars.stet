@@ -2,7 +2,7 @@
 // CMAG), and the check star that confirms it (KNAME and KMAG).
 import unicode
 import ./names { is_name, is_valid_name }
-import ./number { Thousandths }
+import ./number
 import ./problem { Problem, error, has_error, quoted, warning }
 import ./row { Field, Row, is_absent, is_left_out }
 
@@ -15,10 +15,6 @@ type Named = another_star | the_variable | a_group | nothing
 // CMAG and KMAG may be instrumental, so their range is wider than MAG's. Further from zero than
 // this is what a program writes when it can't measure a star, such as 99.999 or -99.
 const max_likely_magnitude = 50.0
-
-// How bright the check star came out, which should be the same in each frame.
-pub type CheckValue = Thousandths where -100 <= it <= 100
-type StarMagnitude = Thousandths where -50 <= it <= 50
 
 pub fn method_of(row: Row) -> Method {
   if row.get(:comparison_name).equals_no_case_ascii("ENSEMBLE") { :ensemble } else { :single_star }
@@ -111,7 +107,7 @@ fn check_star_doubt(row: Row) -> Text? {
 }
 
 // Whether KNAME names a third star, beside the variable and what it was compared with.
-fn has_own_check_star(row: Row) -> Bool {
+pub fn has_own_check_star(row: Row) -> Bool {
   named_by(row, :check_name) is :another_star and not is_comparison_name(row, row.get(:check_name))
 }
 
@@ -152,25 +148,7 @@ fn star_magnitude_problems(row: Row, field: Field) -> List<Problem> {
   [warning("{field.heading} {quoted(text)} looks like a stand-in for a failed measurement")]
 }
 
-fn is_stand_in(value: F64) -> Bool { value.abs() > max_likely_magnitude }
-
-// `row` has no error. A single-star row's magnitudes may be instrumental, so only their difference
-// says anything.
-pub fn check_value(row: Row) -> CheckValue? {
-  if not has_own_check_star(row) { return none }
-  check_magnitude = try star_magnitude(row, :check_magnitude)
-  match method_of(row) {
-    :ensemble => check_magnitude
-    :single_star => check_magnitude - try star_magnitude(row, :comparison_magnitude)
-  }
-}
-
-fn star_magnitude(row: Row, field: Field) -> StarMagnitude? {
-  text = row.get(field)
-  if is_stand_in(try number.parse(text)) { return none }
-  value = number.rounded(text) else panic("a likely magnitude is small")
-  StarMagnitude.of(value) else panic("a likely magnitude is still one when it's rounded")
-}
+pub fn is_stand_in(value: F64) -> Bool { value.abs() > max_likely_magnitude }
 
 // The rules again, for the claims. These are kept apart from the code above on purpose, and find
 // the fields by their positions in the format.

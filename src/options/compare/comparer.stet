@@ -3,9 +3,9 @@ import ../../checker { CheckedLine }
 import ../../date
 import ../../header { Header }
 import ../../problem { Finding, has_error }
-import ../../reference_stars
 import ../../row { Row }
 import ../keys { ReferenceNames, ObserverStarFilter }
+import ./check_values { check_value }
 import ./repeats { Observation, Repeats }
 import ./series { AllSeries, Sample, SeriesKey }
 
@@ -50,7 +50,7 @@ pub fn Comparer.add_line(edit self, line: Int, bytes: [u8], checked: CheckedLine
     none => {}
   }
 
-  value = reference_stars.check_value(row) else return
+  value = check_value(row) else return
   @series.add(SeriesKey { observed, stars: ReferenceNames.of_row(fields) }, row, Sample {
     line,
     value,

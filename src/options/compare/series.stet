@@ -1,8 +1,9 @@
 // Groups the rows whose check values can be compared, and says how steady each group is.
 import ../../problem { Finding, quoted }
-import ../../reference_stars { CheckValue }
+import ../../reference_stars
 import ../../row { Row }
 import ../keys { ReferenceNames, ObserverStarFilter }
+import ./check_values { CheckValue }
 import ./spread { Spread }
 
 pub data SeriesKey { observed: ObserverStarFilter, stars: ReferenceNames }

@@ -1,6 +1,6 @@
 // What's usual among a series' check values.
 import ../../number { Thousandths }
-import ../../reference_stars { CheckValue }
+import ./check_values { CheckValue }
 
 pub type Distance = Thousandths where 0 <= it <= 200
 pub data Spread { median: CheckValue, scatter: Distance }
