@@ -54,8 +54,8 @@ pub fn Checker.check_line(edit self, bytes: [u8]) -> CheckedLine {
   }
 
   // A limit is counted as a limit, and never as a measurement.
-  spec is_limit = result.reading?.brightness is some(:fainter_than(_))
-  spec is_measured = result.reading?.brightness is some(:measured(_))
+  spec is_limit = result.reading?.brightness.kind == :limit
+  spec is_measured = result.reading?.brightness.kind == :measurement
   claim @tally.rows == old @tally.rows + if is_row { 1 } else { 0 }
   claim @tally.limits == old @tally.limits + if is_limit { 1 } else { 0 }
   claim @tally.measurements == old @tally.measurements + if is_measured { 1 } else { 0 }
@@ -84,7 +84,7 @@ pub fn Checker.check_line(edit self, bytes: [u8]) -> CheckedLine {
     checked = check_row(line, @header, @now)
     problems += checked.problems
     reading = checked.reading
-    @tally.add_row(reading?.brightness)
+    @tally.add_row(reading?.brightness.kind)
   }
 
   @tally.add_problems(problems)

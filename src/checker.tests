@@ -95,7 +95,7 @@ fn breaks_limit(declared: Str, digits: Str) -> Bool {
   // The other fields are empty, since the delimiter may be a letter.
   fields = Field.all.map(field => if field is :magnitude { "<{digits}" } else { "" })
   reading = checker.check_line(fields.join("{Char(separator)}")).reading else return true
-  reading.brightness != :fainter_than(digits)
+  reading.brightness != magnitude.Magnitude { kind: :limit, written: digits }
 }
 
 test "under every delimiter that's accepted, a limit can be written and is kept" {

@@ -2,8 +2,14 @@
 import ./number { Thousandths }
 import ./problem { Problem, error, has_error, quoted, warning }
 
-// Each case holds the number as it was written, since trailing zeros show its precision.
-pub type Magnitude = measured(Text) | fainter_than(Text)
+// A limit says that the star was fainter than its number, and is written with a <.
+pub type Kind = measurement | limit
+
+// The number is as it was written, since trailing zeros show its precision.
+pub data Magnitude { kind: Kind, written: Text }
+
+// The number is spelled in one way, so that 11.2 equals 11.20.
+pub data CanonicalMagnitude { kind: Kind, number: Text }
 
 // Values beyond these are usually a program's placeholder, such as 99.999, or instrumental.
 const brightest_likely = -5.0
@@ -17,16 +23,18 @@ pub fn parse(text: Str) -> Magnitude? {
 
   // A number after a less-than sign is kept as a limit, digit for digit.
   claim if text.starts_with("<") and number.parse(text[1..].trim()) is not none {
-    result is some(:fainter_than(limit)) and limit == text[1..].trim()
+    result is some(brightness)
+      and brightness.kind is :limit
+      and brightness.written == text[1..].trim()
   }
 
   // A limit never becomes a measurement, nor a measurement a limit.
-  claim if result is some(:measured(value)) { value == text and not text.starts_with("<") }
-  claim if result is some(:fainter_than(_)) { text.starts_with("<") }
+  claim if result?.kind == :measurement { result?.written == text and not text.starts_with("<") }
+  claim if result?.kind == :limit { text.starts_with("<") }
 
   digits = digits_of(text)
   _ = try number.parse(digits)
-  if text.starts_with("<") { :fainter_than(digits) } else { :measured(digits) }
+  Magnitude { kind: if text.starts_with("<") { :limit } else { :measurement }, written: digits }
 }
 
 pub fn problems(text: Str) -> List<Problem> {
@@ -52,21 +60,15 @@ pub fn problems(text: Str) -> List<Problem> {
   found
 }
 
-// Spells a valid MAG in one way, so that 11.2 equals 11.20, but a limit never equals a measurement.
-pub fn canonical(text: Str) -> Magnitude {
-  digits = number.canonical(digits_of(text))
-  if text.starts_with("<") { :fainter_than(digits) } else { :measured(digits) }
+pub fn Magnitude.canonical(self) -> CanonicalMagnitude {
+  CanonicalMagnitude { kind: @kind, number: number.canonical(@written) }
 }
 
 // Rounds the number to three decimals, or returns none if it gets the warning that it's unlikely.
 pub fn Magnitude.likely_value(self) -> LikelyValue? {
-  digits = match self {
-    :measured(written) | :fainter_than(written) => written
-  }
-
-  value = number.parse(digits) else panic("a MAG that was read is a number")
+  value = number.parse(@written) else panic("a MAG that was read is a number")
   if not is_likely(value) { return none }
-  rounded = number.rounded(digits) else panic("a likely MAG is small enough to round")
+  rounded = number.rounded(@written) else panic("a likely MAG is small enough to round")
   LikelyValue.of(rounded) else panic("rounding keeps a likely MAG in its range")
 }
 
@@ -82,8 +84,8 @@ pub spec fn is_valid(text: Str) -> Bool {
 }
 
 pub spec fn Magnitude.is_written_as(self, text: Str) -> Bool {
-  match self {
-    :measured(value) => not text.starts_with("<") and value == text
-    :fainter_than(limit) => text.starts_with("<") and limit == text[1..].trim()
+  match @kind {
+    :measurement => not text.starts_with("<") and @written == text
+    :limit => text.starts_with("<") and @written == text[1..].trim()
   }
 }

@@ -1,9 +1,9 @@
 import ./helpers { severities }
 
-expect parse("11.230") == :measured("11.230")
-expect parse("<14.50") == :fainter_than("14.50")
-expect parse("< 14.5") == :fainter_than("14.5")
-expect parse("<-0.5") == :fainter_than("-0.5")
+expect parse("11.230") == Magnitude { kind: :measurement, written: "11.230" }
+expect parse("<14.50") == Magnitude { kind: :limit, written: "14.50" }
+expect parse("< 14.5") == Magnitude { kind: :limit, written: "14.5" }
+expect parse("<-0.5") == Magnitude { kind: :limit, written: "-0.5" }
 
 test "measurements and limits are accepted alike" {
   expect problems(each("", "<") + each("14.5", "-1.46", "-5.0", "25.0")).is_empty()
@@ -20,10 +20,14 @@ test "anything else is an error" {
   expect severities(problems(text)) == [:error]
 }
 
+fn canonical_of(text: Str) -> CanonicalMagnitude {
+  (parse(text) else panic("the MAG is valid")).canonical()
+}
+
 test "a MAG is the same however it's written, but a limit isn't a measurement" {
-  expect canonical("14.5") == canonical(each("14.50", "+014.5"))
-  expect canonical("<14.5") == canonical(each("<14.50", "< 14.5"))
-  expect canonical("14.5") != canonical(each("<14.5", "-14.5", "14.501"))
+  expect canonical_of("14.5") == canonical_of(each("14.50", "+014.5"))
+  expect canonical_of("<14.5") == canonical_of(each("<14.50", "< 14.5"))
+  expect canonical_of("14.5") != canonical_of(each("<14.5", "-14.5", "14.501"))
 }
 
 test "a likely MAG is rounded by its digits" {

@@ -20,14 +20,14 @@ pub fn Reading.describe(self) -> Text {
   claim result.ends_with(", compared with a single star") == (@method is :single_star)
 
   // A limit is shown as a limit, with its digits as they were written.
-  claim match @brightness {
-    :measured(value) => result.starts_with("{quoted(@star)} was at magnitude {value},")
-    :fainter_than(limit) => result.starts_with("{quoted(@star)} was fainter than {limit},")
+  claim match @brightness.kind {
+    :measurement => result.starts_with("{quoted(@star)} was at magnitude {@brightness.written},")
+    :limit => result.starts_with("{quoted(@star)} was fainter than {@brightness.written},")
   }
 
-  brightness = match @brightness {
-    :measured(value) => "at magnitude {value}"
-    :fainter_than(limit) => "fainter than {limit}"
+  brightness = match @brightness.kind {
+    :measurement => "at magnitude {@brightness.written}"
+    :limit => "fainter than {@brightness.written}"
   }
 
   method = match @method {

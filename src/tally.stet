@@ -1,5 +1,5 @@
 // The counts behind the summary and the verdict.
-import ./magnitude { Magnitude }
+import ./magnitude { Kind }
 import ./problem { Problem, has_error }
 
 pub data Tally {
@@ -10,11 +10,12 @@ pub data Tally {
   warnings: Size = 0,
 }
 
-pub fn Tally.add_row(edit self, brightness: Magnitude?) {
+// `kind` is none if the row's MAG wasn't read.
+pub fn Tally.add_row(edit self, kind: Kind?) {
   @rows += 1
-  match brightness {
-    some(:measured(_)) => @measurements += 1
-    some(:fainter_than(_)) => @limits += 1
+  match kind {
+    some(:measurement) => @measurements += 1
+    some(:limit) => @limits += 1
     none => {}
   }
 }

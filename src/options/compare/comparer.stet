@@ -29,7 +29,8 @@ pub fn Comparer.add_line(edit self, line: Int, bytes: [u8], checked: CheckedLine
       or (header.delimiter is some(declared) and key.stars.are_named_in(bytes, declared))
   }
 
-  if checked.reading is none or checked.problems.any(found => found.severity is :error) { return }
+  reading = checked.reading else return
+  if checked.problems.any(found => found.severity is :error) { return }
   observer = header.observer else return
   format = header.date_format else return
 
@@ -41,7 +42,12 @@ pub fn Comparer.add_line(edit self, line: Int, bytes: [u8], checked: CheckedLine
   fields = bytes.split(separator).list()
   observed = ObserverStarFilter.of_row(observer, fields)
 
-  match @repeats.add(line, Observation { observed, format, time }, row.get(:magnitude)) {
+  match @repeats.add(
+    line,
+    Observation { observed, format, time },
+    reading.brightness,
+    row.get(:magnitude),
+  ) {
     some(:repeat(found)) => {
       @findings.push(found)
       return

@@ -1,6 +1,6 @@
 // Finds the rows that report an observation again.
 import ../../date { DateFormat }
-import ../../magnitude { Magnitude }
+import ../../magnitude { CanonicalMagnitude, Magnitude }
 import ../../problem { Finding, quoted }
 import ../keys { ObserverStarFilter }
 
@@ -16,20 +16,21 @@ pub type Repeats {
   first_rows: Map<Observation, FirstRow> = Map(),
 
   // The first line with each MAG of an observation, which is known here by its own first line.
-  first_lines: Map<(Int, Magnitude), Int> = Map(),
+  first_lines: Map<(Int, CanonicalMagnitude), Int> = Map(),
 }
 
 pub fn Repeats.new() -> Repeats { Repeats {} }
 
-// Each row has to have a line number of its own.
+// Each row has to have a line number of its own. `written_magnitude` is the whole MAG field.
 pub fn Repeats.add(
   edit self,
   line: Int,
   observation: Observation,
+  brightness: Magnitude,
   written_magnitude: Str,
 ) -> Clash? {
   first = @first_rows.get_or_insert(observation, FirstRow { line, written_magnitude })
-  same = @first_lines.get_or_insert((first.line, magnitude.canonical(written_magnitude)), line)
+  same = @first_lines.get_or_insert((first.line, brightness.canonical()), line)
   if same != line { return :repeat(Finding(line, "the row repeats line {same}")) }
   if first.line == line { return none }
 

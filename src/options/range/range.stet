@@ -1,8 +1,8 @@
 // The brightest and faintest of one star's measurements in one filter, and its limits.
-import ../../magnitude { LikelyValue }
+import ../../magnitude { Kind, LikelyValue }
 
-// What one line says of the star's brightness.
-pub data Point { line: Int, value: LikelyValue, is_limit: Bool }
+// The number in one line's MAG.
+pub data Point { line: Int, value: LikelyValue }
 
 // How many points there were, and their ends. A lower value is brighter.
 pub type Extent {
@@ -16,24 +16,22 @@ pub type Extent {
 // The title has the names as the first row wrote them. The star may have been any amount fainter
 // than a limit, so limits are kept apart.
 pub type Range { title: Text, pub readonly measurements: Extent?, pub readonly limits: Extent? }
-  claim if @measurements is some(ends) { not ends.lowest.is_limit and not ends.highest.is_limit }
-  claim if @limits is some(ends) { ends.lowest.is_limit and ends.highest.is_limit }
 
-pub fn Range.new(take title: Text, first: Point) -> Range {
+pub fn Range.new(take title: Text, kind: Kind, first: Point) -> Range {
   var range = Range { title, measurements: none, limits: none }
-  range.add(first)
+  range.add(kind, first)
   range
 }
 
-pub fn Range.add(edit self, point: Point) {
+pub fn Range.add(edit self, kind: Kind, point: Point) {
   // A limit never changes the brightest or the faintest, and so never the span.
-  claim if point.is_limit { @measurements == old @measurements } else { @limits == old @limits }
+  claim if kind is :limit { @measurements == old @measurements } else { @limits == old @limits }
 
   // No row is left outside its range.
-  claim (if point.is_limit { @limits } else { @measurements }) is some(ends)
+  claim (if kind is :limit { @limits } else { @measurements }) is some(ends)
     and ends.lowest.value <= point.value <= ends.highest.value
 
-  edit own_kind = if point.is_limit { @limits } else { @measurements }
+  edit own_kind = if kind is :limit { @limits } else { @measurements }
   if edit own_kind is some(extent) {
     extent.add(point)
   } else {
@@ -83,10 +81,7 @@ fn Extent.as_measurements(self) -> Text {
 }
 
 fn Extent.as_limits(self) -> Text {
-  "{@count.with_noun("limit")}, from {@lowest.describe()} to {@highest.describe()}"
+  "{@count.with_noun("limit")}, from <{@lowest.describe()} to <{@highest.describe()}"
 }
 
-fn Point.describe(self) -> Text {
-  mark = if @is_limit { "<" } else { "" }
-  "{mark}{@value} on line {@line}"
-}
+fn Point.describe(self) -> Text { "{@value} on line {@line}" }

@@ -1,10 +1,13 @@
-fn measured(line: Int, value: LikelyValue) -> Point { Point { line, value, is_limit: false } }
-fn limit(line: Int, value: LikelyValue) -> Point { Point { line, value, is_limit: true } }
+fn measured(line: Int, value: LikelyValue) -> (Kind, Point) {
+  (:measurement, Point { line, value })
+}
+
+fn limit(line: Int, value: LikelyValue) -> (Kind, Point) { (:limit, Point { line, value }) }
 
 // Returns what the range's line says after its title.
-fn figures(points: [Point]) -> Text {
-  var range = Range("X", points[0])
-  for point in points[1..] { range.add(point) }
+fn figures(points: [(Kind, Point)]) -> Text {
+  var range = Range("X", points[0].0, points[0].1)
+  for (kind, point) in points[1..] { range.add(kind, point) }
   range.describe().trim_prefix("range of X: ")
 }
 

@@ -28,33 +28,30 @@ pub fn RangeTable.add_line(
   claim if has_error(checked.problems) { identical(self, old self) }
 
   // A limit never changes any range's count of rows, brightest, faintest or span.
-  claim if checked.reading?.brightness is some(:fainter_than(_)) {
+  claim if checked.reading?.brightness.kind == :limit {
     every key, now in @by_key { now.measurements == (old @by_key).get(key)?.measurements }
   }
 
   // Each end of each range stays as it was, or comes from this line, which has its star and filter.
+  // A limit's ends come from limits, and the others from measurements.
   claim every key, now in @by_key {
     was = (old @by_key).get(key)
     is_own = header.delimiter is some(declared) and key.is_named_in(bytes, declared)
-    ends_follow(now.measurements, was?.measurements, is_own, line, checked)
-      and ends_follow(now.limits, was?.limits, is_own, line, checked)
+    kind = checked.reading?.brightness.kind
+    ends_follow(now.measurements, was?.measurements, is_own and kind == :measurement, line, checked)
+      and ends_follow(now.limits, was?.limits, is_own and kind == :limit, line, checked)
   }
 
-  point = point_of(line, checked) else return
+  if checked.problems.any(found => found.severity is :error) { return }
+  brightness = checked.reading?.brightness else return
+  point = Point { line, value: brightness.likely_value() else return }
   separator = header.delimiter else panic("a row that was read has a delimiter")
   key = StarFilter.of_row(bytes.split(separator).list())
   if edit @by_key.get(key) is some(range) {
-    range.add(point)
+    range.add(brightness.kind, point)
   } else {
-    @by_key[key] = Range(title_of(bytes, separator), point)
+    @by_key[key] = Range(title_of(bytes, separator), brightness.kind, point)
   }
-}
-
-// Returns none unless the line is a row that counts.
-fn point_of(line: Int, checked: CheckedLine) -> Point? {
-  if checked.problems.any(found => found.severity is :error) { return none }
-  brightness = (try checked.reading).brightness
-  Point { line, value: try brightness.likely_value(), is_limit: brightness is :fainter_than(_) }
 }
 
 fn title_of(bytes: [u8], separator: Ascii) -> Text {
@@ -76,11 +73,8 @@ spec fn ends_follow(
     and (was?.highest == ends.highest or (is_own and comes_from(ends.highest, line, checked)))
 }
 
-// The point has the line's number and its rounded MAG, and is a limit if that is.
+// The point has the line's number and its rounded MAG.
 spec fn comes_from(point: Point, line: Int, checked: CheckedLine) -> Bool {
   reading = checked.reading else return false
-  point.line == line and match reading.brightness {
-    :measured(value) => not point.is_limit and number.rounded(value) == point.value
-    :fainter_than(limit) => point.is_limit and number.rounded(limit) == point.value
-  }
+  point.line == line and number.rounded(reading.brightness.written) == point.value
 }
