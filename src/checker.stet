@@ -21,6 +21,17 @@ pub type Checker { now: Moment, pub readonly header: Header, pub readonly tally:
     @header.is_complete() and @header.delimiter is not none and @header.date_format is not none
   }
 
+// A line of the report, as it was written and as text. The caller holds it, so that a row's fields
+// can borrow from it after the line has been checked.
+pub type Line { pub readonly bytes: [u8], pub readonly text: Text }
+  claim @text == @bytes.utf8_lossy()
+
+pub fn Line.new(bytes: [u8]) -> Line {
+  claim result.bytes == bytes
+
+  Line { bytes, text: bytes.utf8_lossy() }
+}
+
 pub data CheckedLine { problems: List<Problem>, reading: Reading? = none }
 
 pub fn Checker.new(now: Moment) -> Checker {
@@ -30,20 +41,23 @@ pub fn Checker.new(now: Moment) -> Checker {
   Checker { now, header: Header(), tally: Tally {} }
 }
 
-pub fn Checker.check_line(edit self, bytes: [u8]) -> CheckedLine {
-  spec written = bytes.utf8_lossy()
+pub fn Checker.check_line(edit self, line: Line) -> CheckedLine {
+  from line
+
+  spec written = line.bytes.utf8_lossy()
   spec is_row = not (written.is_blank() or written.starts_with("#"))
 
   // Any error fails the report for good, and a warning never does.
   claim @tally.passed() == ((old @tally).passed() and not has_error(result.problems))
 
   // A line gets an error if it breaks a rule, and only then.
-  claim has_error(result.problems) == not (old self).may_be_followed_by(bytes)
+  claim has_error(result.problems) == not (old self).may_be_followed_by(line.bytes)
 
   // Given the header, all that's said of a row comes from that row, and not from those above it.
   claim @now == old @now
   claim if is_row and (old @tally.rows > 0 or (old @header).is_complete()) {
-    result.problems == encoding.problems(bytes) + check_row(written, old @header, old @now).problems
+    result.problems
+      == encoding.problems(line.bytes) + check_row(written, old @header, old @now).problems
   }
 
   // A row is read as it was written, even if it has errors.
@@ -72,16 +86,15 @@ pub fn Checker.check_line(edit self, bytes: [u8]) -> CheckedLine {
     identical(@header, old @header)
   }
 
-  var problems = encoding.problems(bytes), reading: Reading? = none
-  line = bytes.utf8_lossy()
-  if line.is_blank() {
+  var problems = encoding.problems(line.bytes), reading: Reading? = none
+  if line.text.is_blank() {
     problems.push(warning("the line is blank; remove it, or begin it with #"))
-  } else if line.strip_prefix("#") is some(text) {
+  } else if line.text.strip_prefix("#") is some(text) {
     problems += @header.read_line(text, is_among_rows: @tally.rows > 0)
-    if lost_rows.problem_in(line, @header) is some(found) { problems.push(found) }
+    if lost_rows.problem_in(line.text, @header) is some(found) { problems.push(found) }
   } else {
     if @tally.rows == 0 { problems += @header.missing_parameters() }
-    checked = check_row(line, @header, @now)
+    checked = check_row(line.text, @header, @now)
     problems += checked.problems
     reading = checked.reading
     @tally.add_row(reading?.brightness.kind)
@@ -111,6 +124,8 @@ pub fn Checker.count_findings(edit self, findings: [Finding]) {
 
 // This isn't given the checker, so that it can't see anything of the other rows.
 fn check_row(line: Str, header: Header, now: Moment) -> CheckedLine {
+  from line
+
   claim has_error(result.problems) == not is_valid_row(line, header)
   claim is_reading_of(result.reading, line, header)
 

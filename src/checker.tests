@@ -5,8 +5,8 @@ import ./row { Field }
 // Returns the problems of `line`, when it follows the lines in `above`, and the report's verdict.
 pub fn outcome_after(above: Str, line: Str) -> (List<Text>, Bool) {
   var checker = Checker(Clock.now())
-  for earlier in above.lines() { _ = checker.check_line(earlier) }
-  problems = checker.check_line(line).problems + checker.finish()
+  for earlier in above.lines() { _ = checker.check_line(Line(earlier)) }
+  problems = checker.check_line(Line(line)).problems + checker.finish()
   (described(problems), checker.tally.passed())
 }
 
@@ -78,23 +78,23 @@ test "a report with no rows is still told what its header lacks" {
 
 test "a limit never turns into a measurement when the delimiter is <" {
   var checker = Checker(Clock.now())
-  for line in header_text("<").lines() { _ = checker.check_line(line) }
+  for line in header_text("<").lines() { _ = checker.check_line(Line(line)) }
 
   // Without its last field, the row has 15 parts again.
   row = row_with(:magnitude, "<14.5").trim_suffix(each("", ",na")).replace(",", "<")
-  expect checker.check_line(row).reading is none
+  expect checker.check_line(Line(row)).reading is none
   expect not checker.tally.passed()
 }
 
 // Whether a limit with these digits is lost or changed, though its delimiter was accepted.
 fn breaks_limit(declared: Str, digits: Str) -> Bool {
   var checker = Checker(Clock.now())
-  _ = checker.check_line("#DELIM={declared}")
+  _ = checker.check_line(Line("#DELIM={declared}"))
   separator = checker.header.delimiter else return false
 
   // The other fields are empty, since the delimiter may be a letter.
   fields = Field.all.map(field => if field is :magnitude { "<{digits}" } else { "" })
-  reading = checker.check_line(fields.join("{Char(separator)}")).reading else return true
+  reading = checker.check_line(Line(fields.join("{Char(separator)}"))).reading else return true
   reading.brightness != magnitude.Magnitude { kind: :limit, written: digits }
 }
 

@@ -1,4 +1,4 @@
-import ./checker { Checker, drawn_name, header_and_rows, outcome_after }
+import ./checker { Checker, Line, drawn_name, header_and_rows, outcome_after }
 import ./helpers { all_declarations, described, good_row, header_text, row_with }
 import ./row { Field }
 
@@ -28,9 +28,9 @@ test "a row that names no star is never passed over in silence" (choices: List<u
 // is given with commas, which become the delimiter.
 fn problems_under(declared: Str, line: Str) -> List<Text>? {
   var checker = Checker(Clock.now())
-  _ = checker.check_line("#DELIM={declared}")
+  _ = checker.check_line(Line("#DELIM={declared}"))
   separator = try checker.header.delimiter
-  described(checker.check_line(line.replace(",", "{Char(separator)}")).problems)
+  described(checker.check_line(Line(line.replace(",", "{Char(separator)}"))).problems)
 }
 
 test "under every delimiter that's accepted, a row that's swallowed by a # line gets a warning" {
@@ -55,8 +55,11 @@ test "a # line seems to hold a row by its count of fields, an = and a digit" {
 
 test "a # line isn't split on a guessed delimiter" {
   var checker = Checker(Clock.now())
-  for line in each("", "#DELIM=;", "#DELIM=,\n#DELIM=").lines() { _ = checker.check_line(line) }
-  expect checker.check_line("#SOFTWARE=x{good_row}").problems.is_empty()
+  for line in each("", "#DELIM=;", "#DELIM=,\n#DELIM=").lines() {
+    _ = checker.check_line(Line(line))
+  }
+
+  expect checker.check_line(Line("#SOFTWARE=x{good_row}")).problems.is_empty()
 }
 
 test "headings, rules and rows that were commented out are plain comments" {

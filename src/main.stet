@@ -6,7 +6,7 @@ must only panic explicitly
 
 import cli
 import io
-import ./checker { CheckedLine, Checker }
+import ./checker { CheckedLine, Checker, Line }
 import ./options/compare/comparer { ComparerOutput, Comparer }
 import ./options/range/range_table { RangeTable }
 import ./problem { has_error }
@@ -62,27 +62,28 @@ fn check_report(options: Options) -> Bool {
     number == Checker.check_line.calls.size
       and last Checker.check_line(_, given) returned latest
       and identical(latest, checked)
-      and given == bytes
+      and given.bytes == bytes
   }
 
   claim before RangeTable.add_line(_, number, bytes, checked, _) {
     number == Checker.check_line.calls.size
       and last Checker.check_line(_, given) returned latest
       and identical(latest, checked)
-      and given == bytes
+      and given.bytes == bytes
   }
 
   var checker = Checker(Clock.now()), comparer = Comparer(), ranges = RangeTable()
   var line_number = 0
-  io.reader_or_stdin(options.file?.path()).each_line(line => {
+  io.reader_or_stdin(options.file?.path()).each_line(bytes => {
     line_number += 1
+    line = Line(bytes)
     checked = checker.check_line(line)
     print_findings(line_number, checked, show_reading: options.rows)
     if options.compare {
-      comparer.add_line(line_number, line, checked, checker.header)
+      comparer.add_line(line_number, bytes, checked, checker.header)
     }
 
-    if options.range { ranges.add_line(line_number, line, checked, checker.header) }
+    if options.range { ranges.add_line(line_number, bytes, checked, checker.header) }
   })
 
   for problem in checker.finish() { Console.print("end of report: {problem.describe()}") }

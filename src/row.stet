@@ -23,7 +23,9 @@ pub table Field        | heading: Str | may_be_na: Bool {
 pub const field_count = 15
 expect Field.all.size == field_count
 
-pub type Row { pub readonly fields: List<Str> } where fields.size == field_count
+pub type Row { pub readonly fields: List<Str>, pub readonly separator: Ascii }
+  where fields.size == field_count
+
 pub data WrongFieldCount { found: Int, separator: Ascii }
 
 // The format has no quoting, so every delimiter ends a field.
@@ -35,7 +37,7 @@ pub fn Row.split(line: Str, separator: Ascii) -> Row {
 
   fields = line.split(separator).list()
   if fields.size != field_count { fail WrongFieldCount { found: fields.size, separator } }
-  Row { fields }
+  Row { fields, separator }
 }
 
 // Returns a field without the spaces around it.

@@ -3,7 +3,6 @@ import ../../checker { CheckedLine }
 import ../../date
 import ../../header { Header }
 import ../../problem { Finding, has_error }
-import ../../row { Row }
 import ../keys { ReferenceNames, ObserverStarFilter }
 import ./check_values { check_value }
 import ./repeats { Observation, Repeats }
@@ -34,12 +33,9 @@ pub fn Comparer.add_line(edit self, line: Int, bytes: [u8], checked: CheckedLine
   observer = header.observer else return
   format = header.date_format else return
 
-  // The row is split again here, so that the checker has nothing to keep without the option.
-  separator = header.delimiter else panic("a row that was read has a delimiter")
-  text = bytes.utf8_lossy()
-  row = Row.split(text, separator) catch _ { panic("a row that was read can be split") }
+  row = reading.row
   time = date.canonical(row.get(:date), format) else panic("a row without an error has a date")
-  fields = bytes.split(separator).list()
+  fields = bytes.split(row.separator).list()
   observed = ObserverStarFilter.of_row(observer, fields)
 
   match @repeats.add(

@@ -1,11 +1,11 @@
-import ../../checker { Checker }
+import ../../checker { Checker, Line }
 import ../../helpers { good_row, header_text, row_with, rows_with_stars }
 import ../../row { Field }
 
 fn compared(report: [u8]) -> ComparerOutput {
   var checker = Checker(Clock.now()), comparer = Comparer()
   for index, bytes in report.split('\n').list() {
-    checked = checker.check_line(bytes)
+    checked = checker.check_line(Line(bytes))
     comparer.add_line(index + 1, bytes, checked, checker.header)
   }
 

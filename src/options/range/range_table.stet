@@ -43,22 +43,18 @@ pub fn RangeTable.add_line(
   }
 
   if checked.problems.any(found => found.severity is :error) { return }
-  brightness = checked.reading?.brightness else return
+  reading = checked.reading else return
+  brightness = reading.brightness
   point = Point { line, value: brightness.likely_value() else return }
-  separator = header.delimiter else panic("a row that was read has a delimiter")
-  key = StarFilter.of_row(bytes.split(separator).list())
+  key = StarFilter.of_row(bytes.split(reading.row.separator).list())
   if edit @by_key.get(key) is some(range) {
     range.add(brightness.kind, point)
   } else {
-    @by_key[key] = Range(title_of(bytes, separator), brightness.kind, point)
+    @by_key[key] = Range(title_of(reading.row), brightness.kind, point)
   }
 }
 
-fn title_of(bytes: [u8], separator: Ascii) -> Text {
-  text = bytes.utf8_lossy()
-  row = Row.split(text, separator) catch _ { panic("a row that was read can be split") }
-  "{quoted(row.get(:star))} in {quoted(row.get(:filter))}"
-}
+fn title_of(row: Row) -> Text { "{quoted(row.get(:star))} in {quoted(row.get(:filter))}" }
 
 // For the claims: each end is as it was, or else comes from the line, if that's the range's own.
 spec fn ends_follow(

@@ -1,10 +1,10 @@
-import ../../checker { Checker }
+import ../../checker { Checker, Line }
 import ../../helpers { good_row, header_text, row_with }
 
 fn ranges_in(report: [u8]) -> List<Range> {
   var checker = Checker(Clock.now()), ranges = RangeTable()
   for index, bytes in report.split('\n').list() {
-    checked = checker.check_line(bytes)
+    checked = checker.check_line(Line(bytes))
     ranges.add_line(index + 1, bytes, checked, checker.header)
   }
 
