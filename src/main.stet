@@ -7,6 +7,7 @@ must only panic explicitly
 import cli
 import io
 import ./checker { CheckedLine, Checker, Line }
+import ./options/accepted_row { AcceptedRow }
 import ./options/compare/comparer { ComparerOutput, Comparer }
 import ./options/range/range_table { RangeTable }
 import ./problem { has_error }
@@ -54,22 +55,20 @@ fn check_report(options: Options) -> Bool {
   claim if succeeds { print_findings.calls.size == Checker.check_line.calls.size }
 
   // Rows are only compared, and kept, if that was asked for.
-  claim if not options.compare { Comparer.add_line never called }
-  claim if not options.range { RangeTable.add_line never called }
+  claim if not options.compare { Comparer.add never called }
+  claim if not options.range { RangeTable.add never called }
 
-  // Each is handed over with its own line number, bytes and problems.
-  claim before Comparer.add_line(_, number, bytes, checked, _) {
-    number == Checker.check_line.calls.size
-      and last Checker.check_line(_, given) returned latest
-      and identical(latest, checked)
-      and given.bytes == bytes
+  // Each is handed over with its own line number, bytes and reading, and never if it has an error.
+  claim before Comparer.add(_, row, _) {
+    row.line_number == Checker.check_line.calls.size
+      and last Checker.check_line(_, line) returned checked
+      and row.is_taken_from(line, checked)
   }
 
-  claim before RangeTable.add_line(_, number, bytes, checked, _) {
-    number == Checker.check_line.calls.size
-      and last Checker.check_line(_, given) returned latest
-      and identical(latest, checked)
-      and given.bytes == bytes
+  claim before RangeTable.add(_, row) {
+    row.line_number == Checker.check_line.calls.size
+      and last Checker.check_line(_, line) returned checked
+      and row.is_taken_from(line, checked)
   }
 
   var checker = Checker(Clock.now()), comparer = Comparer(), ranges = RangeTable()
@@ -79,11 +78,11 @@ fn check_report(options: Options) -> Bool {
     line = Line(bytes)
     checked = checker.check_line(line)
     print_findings(line_number, checked, show_reading: options.rows)
-    if options.compare {
-      comparer.add_line(line_number, bytes, checked, checker.header)
-    }
+    if not (options.compare or options.range) { return }
 
-    if options.range { ranges.add_line(line_number, bytes, checked, checker.header) }
+    row = AcceptedRow.of(line_number, line, checked) else return
+    if options.compare { comparer.add(row, checker.header) }
+    if options.range { ranges.add(row) }
   })
 
   for problem in checker.finish() { Console.print("end of report: {problem.describe()}") }

@@ -1,5 +1,6 @@
 // The keys by which --compare and --range match rows with each other.
 import ../row { Field }
+import ./accepted_row { AcceptedRow }
 
 // A name with its ASCII letters in lower case. It's kept as bytes, since as text all the bytes that
 // aren't UTF-8 would be one letter, and different stars could pass for the same.
@@ -15,42 +16,35 @@ pub data StarFilter { star: NameKey, filter: NameKey }
 // single star has for its name.
 pub data ReferenceNames { comparison: NameKey, check: NameKey }
 
-// `fields` are a row's bytes, split on the delimiter.
-pub fn ObserverStarFilter.of_row(observer: Str, fields: [[u8]]) -> ObserverStarFilter {
+pub fn ObserverStarFilter.of_row(observer: Str, row: AcceptedRow) -> ObserverStarFilter {
   ObserverStarFilter {
     observer: observer.lower_ascii(),
-    star: key_of(fields, :star),
-    filter: key_of(fields, :filter),
+    star: key_of(row, :star),
+    filter: key_of(row, :filter),
   }
 }
 
-pub fn StarFilter.of_row(fields: [[u8]]) -> StarFilter {
-  StarFilter { star: key_of(fields, :star), filter: key_of(fields, :filter) }
+pub fn StarFilter.of_row(row: AcceptedRow) -> StarFilter {
+  StarFilter { star: key_of(row, :star), filter: key_of(row, :filter) }
 }
 
-pub fn ReferenceNames.of_row(fields: [[u8]]) -> ReferenceNames {
-  ReferenceNames {
-    comparison: key_of(fields, :comparison_name),
-    check: key_of(fields, :check_name),
-  }
+pub fn ReferenceNames.of_row(row: AcceptedRow) -> ReferenceNames {
+  ReferenceNames { comparison: key_of(row, :comparison_name), check: key_of(row, :check_name) }
 }
 
-fn key_of(fields: [[u8]], field: Field) -> NameKey {
-  written = fields.get(Int(field)) else panic("a row that was read has every field")
-  written.trim().lower_ascii()
-}
+fn key_of(row: AcceptedRow, field: Field) -> NameKey { row.bytes_of(field).trim().lower_ascii() }
 
 // For the claims, this finds CNAME and KNAME by their positions in the format.
-pub spec fn ReferenceNames.are_named_in(self, line: [u8], separator: Ascii) -> Bool {
-  fields = line.parts(separator)
+pub spec fn ReferenceNames.are_named_in(self, row: AcceptedRow) -> Bool {
+  fields = row.written_fields()
   fields.size > 9
     and @comparison == fields[7].trim().lower_ascii()
     and @check == fields[9].trim().lower_ascii()
 }
 
 // The same for NAME and FILT.
-pub spec fn StarFilter.is_named_in(self, line: [u8], separator: Ascii) -> Bool {
-  fields = line.parts(separator)
+pub spec fn StarFilter.is_named_in(self, row: AcceptedRow) -> Bool {
+  fields = row.written_fields()
   fields.size > 4
     and @star == fields[0].trim().lower_ascii()
     and @filter == fields[4].trim().lower_ascii()

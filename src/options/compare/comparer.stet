@@ -1,8 +1,9 @@
 // Compares a report's rows with each other, for --compare.
-import ../../checker { CheckedLine }
 import ../../date
 import ../../header { Header }
-import ../../problem { Finding, has_error }
+import ../../problem { Finding }
+import ../../reading { Reading }
+import ../accepted_row { AcceptedRow }
 import ../keys { ReferenceNames, ObserverStarFilter }
 import ./check_values { check_value }
 import ./repeats { Observation, Repeats }
@@ -17,31 +18,25 @@ pub fn Comparer.new() -> Comparer {
   Comparer { repeats: Repeats(), series: AllSeries(), findings: [] }
 }
 
-// `checked` is what the checker made of the line, and `header` is what it has read so far.
-pub fn Comparer.add_line(edit self, line: Int, bytes: [u8], checked: CheckedLine, header: Header) {
-  // A line with an error takes no part.
-  claim if has_error(checked.problems) { identical(self, old self) }
-
+// `header` is what the lines above the row have declared.
+pub fn Comparer.add(edit self, accepted: AcceptedRow, header: Header) {
   // A row only joins a series of its own comparison star or ensemble, and its own check star.
   claim every key: SeriesKey {
-    @series.samples_of(key) == (old @series).samples_of(key)
-      or (header.delimiter is some(declared) and key.stars.are_named_in(bytes, declared))
+    @series.samples_of(key) == (old @series).samples_of(key) or key.stars.are_named_in(accepted)
   }
 
-  reading = checked.reading else return
-  if checked.problems.any(found => found.severity is :error) { return }
+  // A row only takes part if it's known who observed it, and when.
   observer = header.observer else return
   format = header.date_format else return
 
-  row = reading.row
-  time = date.canonical(row.get(:date), format) else panic("a row without an error has a date")
-  fields = bytes.split(row.separator).list()
-  observed = ObserverStarFilter.of_row(observer, fields)
-
+  line = accepted.line_number
+  Reading { row, brightness, .. } = accepted.reading
+  time = date.canonical(row.get(:date), format) else panic("an accepted row has a valid date")
+  observed = ObserverStarFilter.of_row(observer, accepted)
   match @repeats.add(
     line,
     Observation { observed, format, time },
-    reading.brightness,
+    brightness,
     row.get(:magnitude),
   ) {
     some(:repeat(found)) => {
@@ -53,10 +48,8 @@ pub fn Comparer.add_line(edit self, line: Int, bytes: [u8], checked: CheckedLine
   }
 
   value = check_value(row) else return
-  @series.add(SeriesKey { observed, stars: ReferenceNames.of_row(fields) }, row, Sample {
-    line,
-    value,
-  })
+  key = SeriesKey { observed, stars: ReferenceNames.of_row(accepted) }
+  @series.add(key, row, Sample { line, value })
 }
 
 pub fn Comparer.finish(take self) -> ComparerOutput {

@@ -1,14 +1,10 @@
-import ../../checker { Checker, Line }
 import ../../helpers { good_row, header_text, row_with, rows_with_stars }
 import ../../row { Field }
+import ../accepted_row { each_accepted_row }
 
 fn compared(report: [u8]) -> ComparerOutput {
-  var checker = Checker(Clock.now()), comparer = Comparer()
-  for index, bytes in report.split('\n').list() {
-    checked = checker.check_line(Line(bytes))
-    comparer.add_line(index + 1, bytes, checked, checker.header)
-  }
-
+  var comparer = Comparer()
+  each_accepted_row(report, (row, header) => comparer.add(row, header))
   comparer.finish()
 }
 

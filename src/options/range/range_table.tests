@@ -1,13 +1,9 @@
-import ../../checker { Checker, Line }
 import ../../helpers { good_row, header_text, row_with }
+import ../accepted_row { each_accepted_row }
 
 fn ranges_in(report: [u8]) -> List<Range> {
-  var checker = Checker(Clock.now()), ranges = RangeTable()
-  for index, bytes in report.split('\n').list() {
-    checked = checker.check_line(Line(bytes))
-    ranges.add_line(index + 1, bytes, checked, checker.header)
-  }
-
+  var ranges = RangeTable()
+  each_accepted_row(report, (row, _) => ranges.add(row))
   ranges.by_key.values()
 }
 
