@@ -40,7 +40,7 @@ fn value_problem(row: Row, field: Field) -> Problem? {
     :chart => if is_name(text) { none } else { warning("CHART should identify the sequence") }
     :group | :notes => none
 
-    // The modules date, magnitude and comparison judge these.
+    // The modules date, magnitude and reference_stars judge these.
     :date | :magnitude => none
     :comparison_name | :comparison_magnitude | :check_name | :check_magnitude => none
   }

@@ -2,9 +2,8 @@
 import ../../date
 import ../../header { Header }
 import ../../problem { Finding }
-import ../../reading { Reading }
 import ../accepted_row { AcceptedRow }
-import ../keys { ReferenceNames, ObserverStarFilter }
+import ../keys { ObserverStarFilter, ReferenceNames }
 import ./check_values { check_value }
 import ./repeats { Observation, Repeats }
 import ./series { AllSeries, Sample, SeriesKey }
@@ -30,15 +29,10 @@ pub fn Comparer.add(edit self, accepted: AcceptedRow, header: Header) {
   format = header.date_format else return
 
   line = accepted.line_number
-  Reading { row, brightness, .. } = accepted.reading
+  row = accepted.reading.row
   time = date.canonical(row.get(:date), format) else panic("an accepted row has a valid date")
   observed = ObserverStarFilter.of_row(observer, accepted)
-  match @repeats.add(
-    line,
-    Observation { observed, format, time },
-    brightness,
-    row.get(:magnitude),
-  ) {
+  match @repeats.add(line, Observation { observed, format, time }, accepted.reading) {
     some(:repeat(found)) => {
       @findings.push(found)
       return

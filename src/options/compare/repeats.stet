@@ -1,7 +1,8 @@
 // Finds the rows that report an observation again.
 import ../../date { DateFormat }
-import ../../magnitude { CanonicalMagnitude, Magnitude }
+import ../../magnitude { CanonicalMagnitude }
 import ../../problem { Finding, quoted }
+import ../../reading { Reading }
 import ../keys { ObserverStarFilter }
 
 // `time` is in its canonical spelling.
@@ -21,16 +22,11 @@ pub type Repeats {
 
 pub fn Repeats.new() -> Repeats { Repeats {} }
 
-// Each row has to have a line number of its own. `written_magnitude` is the whole MAG field.
-pub fn Repeats.add(
-  edit self,
-  line: Int,
-  observation: Observation,
-  brightness: Magnitude,
-  written_magnitude: Str,
-) -> Clash? {
+// Each row has to have a line number of its own.
+pub fn Repeats.add(edit self, line: Int, observation: Observation, reading: Reading) -> Clash? {
+  written_magnitude = reading.row.get(:magnitude)
   first = @first_rows.get_or_insert(observation, FirstRow { line, written_magnitude })
-  same = @first_lines.get_or_insert((first.line, brightness.canonical()), line)
+  same = @first_lines.get_or_insert((first.line, reading.brightness.canonical()), line)
   if same != line { return :repeat(Finding(line, "the row repeats line {same}")) }
   if first.line == line { return none }
 
