@@ -182,5 +182,7 @@ spec fn is_reading_of(reading: Reading?, line: Str, header: Header) -> Bool {
   if line.bytes.parts(declared).size != 15 { return reading is none }
   row = Row.split(line, declared) catch _ { return false }
   said = reading else return not magnitude.is_valid(row.fields[2].trim())
-  magnitude.is_valid(row.fields[2].trim()) and said.is_true_to(row)
+  magnitude.is_valid(row.fields[2].trim())
+    and said.is_true_to(row)
+    and said.row.separator == declared
 }

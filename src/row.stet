@@ -31,6 +31,7 @@ pub data WrongFieldCount { found: Int, separator: Ascii }
 // The format has no quoting, so every delimiter ends a field.
 pub fn Row.split(line: Str, separator: Ascii) -> Row {
   claim succeeds == (line.bytes.parts(separator).size == 15)
+  claim if succeeds { result.separator == separator }
   claim if succeeds {
     every at in 0..15 { result.fields[at].bytes == line.bytes.parts(separator)[at] }
   }
